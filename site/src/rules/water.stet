@@ -1,0 +1,124 @@
+// The heat in the spring, and the ways in which it moves. Nothing here clamps a temperature: since
+// this file can't panic, every value that it stores is proved to fit in a Warmth.
+import ./grid { Cell, cell_count, cell_size, columns, rows }
+import ./vector { Vector }
+import ./warmth { Share, Warmth, blend, share, vent_warmth }
+
+must not panic
+
+// The water changes once a tick, and these are the fractions by which it does so.
+const spreading = share(0.16)
+const cooling = share(0.002)
+const gathering = share(0.3)
+const calm_loss = 0.0016
+const churned_loss = 0.07
+
+const ribbon_radius = 27.0
+const splash_radius = 66.0
+
+// The wake is the pocket of water that travels with the swimmer.
+pub type Water { pub readonly cells: List<Warmth>, pub readonly wake: Warmth }
+  claim @cells.size == cell_count
+
+pub spec fn Water.is_no_hotter_than(self, limit: Int) -> Bool {
+  @wake <= limit and every warmth in @cells { warmth <= limit }
+}
+
+// The hottest water after a change is no hotter than the hottest before it.
+pub spec fn adds_no_heat(before: Water, after: Water) -> Bool {
+  every limit: Int {
+    if before.is_no_hotter_than(limit) { after.is_no_hotter_than(limit) }
+  }
+}
+
+pub fn Water.new() -> Water { Water { cells: List.filled(cell_count, 0), wake: 0 } }
+
+pub fn Water.at(self, cell: Cell) -> Warmth { @cells[cell.index()] }
+
+// Lets in a vent's water. Nothing else adds heat.
+pub fn Water.feed(edit self, vent: Vector, radius: F64, strength: F64) {
+  for touched in grid.patch(vent, radius) {
+    index = touched.cell.index()
+    @cells[index] = blend(@cells[index], vent_warmth, share(strength * touched.weight))
+  }
+}
+
+// Carries the heat along. `travel` gives how far the water in a cell has just moved.
+pub fn Water.flow(edit self, travel: fn(Cell) -> Vector) {
+  claim adds_no_heat(old self, self)
+
+  @cells = List.filled_by(cell_count, index => {
+    cell = grid.nth_cell(index)
+    @between_cells(cell.center() - travel(cell))
+  })
+}
+
+// The warmth at any place, as a blend of the four cells around it.
+fn Water.between_cells(self, place: Vector) -> Warmth {
+  claim every limit: Int {
+    if @is_no_hotter_than(limit) { result <= limit }
+  }
+
+  (x, y) = (place.x / cell_size - 0.5, place.y / cell_size - 0.5)
+  (column, row) = (x.to_int_clamped(0, columns - 2), y.to_int_clamped(0, rows - 2))
+  (rightward, downward) = (share(x - F64(column)), share(y - F64(row)))
+  index = row * columns + column
+  upper = blend(@cells[index], @cells[index + 1], rightward)
+  lower = blend(@cells[index + columns], @cells[index + columns + 1], rightward)
+  blend(upper, lower, downward)
+}
+
+// Each cell shares some heat with its neighbors, and loses some to the winter air.
+pub fn Water.settle(edit self) {
+  claim adds_no_heat(old self, self)
+
+  @cells = List.filled_by(cell_count, index => {
+    cell = grid.nth_cell(index)
+    blend(blend(@at(cell), @around(cell, 1), spreading), 0, cooling)
+  })
+}
+
+// The mean of the four cells that are `gap` cells away.
+fn Water.around(self, cell: Cell, gap: u8) -> Warmth {
+  claim every limit: Int {
+    if @is_no_hotter_than(limit) { result <= limit }
+  }
+
+  left = @at(Cell { ..cell, column: max(cell.column - gap, 0) })
+  right = @at(Cell { ..cell, column: min(cell.column + gap, columns - 1) })
+  above = @at(Cell { ..cell, row: max(cell.row - gap, 0) })
+  below = @at(Cell { ..cell, row: min(cell.row + gap, rows - 1) })
+  (left + right + above + below) / 4
+}
+
+// A swimmer passes through. `churn` runs from 0 for a glide to 1 for a wild splash.
+pub fn Water.stir(edit self, swimmer: Vector, churn: F64) {
+  claim adds_no_heat(old self, self)
+
+  beneath = @at(grid.cell_at(swimmer))
+  gathered = blend(@wake, max(@wake, beneath), gathering)
+  @wake = blend(gathered, 0, share(calm_loss + churned_loss * churn))
+  @lay_ribbon(swimmer, 1.0 - churn)
+  @splash(swimmer, churn)
+}
+
+fn Water.lay_ribbon(edit self, swimmer: Vector, strength: F64) {
+  claim adds_no_heat(old self, self)
+
+  for touched in grid.patch(swimmer, ribbon_radius) {
+    here = @at(touched.cell)
+    portion = share(0.5 * strength * touched.weight)
+    @cells[touched.cell.index()] = blend(here, max(here, @wake), portion)
+  }
+}
+
+// Mixes the water near the swimmer with water from further off.
+fn Water.splash(edit self, swimmer: Vector, churn: F64) {
+  claim adds_no_heat(old self, self)
+
+  for touched in grid.patch(swimmer, splash_radius) {
+    cell = touched.cell
+    portion = share(0.4 * churn * touched.weight)
+    @cells[cell.index()] = blend(@at(cell), @around(cell, 9), portion)
+  }
+}
