@@ -1,0 +1,114 @@
+// Rank, and who may sit where. Only this file can change a monkey.
+import ./cast { Character }
+import ./vector { Vector }
+
+// Two swimmers may overlap a little, as they would when they huddle.
+const elbow_room = 0.85
+
+// A greater rank is a higher one. `ticks` counts from when she last sat down or got up.
+pub data Monkey {
+  character: Character,
+  rank: Int,
+  position: Vector,
+  velocity: Vector = Vector {},
+  seat: Int? = none,
+  ticks: Int = 0,
+}
+
+pub type Troop { pub readonly monkeys: List<Monkey> }
+  // The monkeys are listed from the lowest rank up, and no two share a rank.
+  claim every senior in 0..@monkeys.size {
+    every junior in 0..senior { @monkeys[junior].rank < @monkeys[senior].rank }
+  }
+  // No two share a seat.
+  claim every i, one in @monkeys {
+    every j, other in @monkeys { i == j or one.seat is none or one.seat != other.seat }
+  }
+
+pub fn Troop.new() -> Troop { Troop { monkeys: [] } }
+
+// Adds a swimmer who outranks all those before her.
+pub fn Troop.join(edit self, character: Character, position: Vector) {
+  claim @monkeys.size == old @monkeys.size + 1
+  claim every i, monkey in old @monkeys { identical(@monkeys[i], monkey) }
+
+  rank = (@monkeys.last()?.rank else 0) + 1
+  @monkeys.push(Monkey { character, rank, position })
+}
+
+pub fn Troop.sitter(self, seat: Int) -> Int? { @monkeys.find_where(monkey => monkey.seat == seat) }
+
+pub fn Troop.may_take(self, who: Int, seat: Int) -> Bool {
+  require 0 <= who < @monkeys.size
+
+  sitter = @sitter(seat) else return true
+  sitter == who or @monkeys[sitter].rank < @monkeys[who].rank
+}
+
+// All that a monkey can do in a tick. To sit is to settle into the seat at `place`.
+pub type Move = swim(place: Vector, velocity: Vector) | sit(seat: Int, place: Vector)
+
+// Only the mover and her juniors can be affected, and a junior only by losing her seat to the
+// mover.
+pub spec fn respects_rank(before: Troop, after: Troop, mover: Int) -> Bool {
+  after.monkeys.size == before.monkeys.size and every i, was in before.monkeys {
+    now = after.monkeys[i]
+    gave_way = was.rank < before.monkeys[mover].rank
+      and was.seat is not none
+      and after.monkeys[mover].seat == was.seat
+      and identical(now, Monkey { ..was, seat: none, ticks: 0 })
+    now.rank == was.rank and (i == mover or identical(now, was) or gave_way)
+  }
+}
+
+// A monkey who tries a senior's seat stays as she was.
+pub fn Troop.make(edit self, who: Int, move: Move) {
+  require 0 <= who < @monkeys.size
+  claim respects_rank(old self, self, who)
+  claim if move is :swim(_, _) { @monkeys[who].seat is none }
+  claim if move is :sit(seat, _) {
+    is_seniors = any other in old @monkeys {
+      other.seat == seat and other.rank > @monkeys[who].rank
+    }
+
+    if is_seniors { identical(self, old self) } else { @monkeys[who].seat == seat }
+  }
+
+  match move {
+    :swim(place, velocity) => {
+      position = @clear_of_seniors(who, place)
+      @monkeys[who] = @monkeys[who].moved(position, velocity, none)
+    }
+    :sit(seat, place) => {
+      if not @may_take(who, seat) { return }
+      if @sitter(seat) is some(junior) and junior != who {
+        @monkeys[junior] = Monkey { ..@monkeys[junior], seat: none, ticks: 0 }
+      }
+
+      position = @monkeys[who].position + (place - @monkeys[who].position) * 0.2
+      @monkeys[who] = @monkeys[who].moved(position, Vector {}, seat)
+    }
+  }
+}
+
+fn Monkey.moved(self, position: Vector, velocity: Vector, seat: Int?) -> Monkey {
+  Monkey { ..self, position, velocity, seat, ticks: if seat == @seat { @ticks + 1 } else { 0 } }
+}
+
+// When two monkeys meet, it's always the junior who is nudged aside.
+fn Troop.clear_of_seniors(self, who: Int, place: Vector) -> Vector {
+  require 0 <= who < @monkeys.size
+
+  var position = place
+  for senior in @monkeys[who + 1..] {
+    room = (senior.character.size + @monkeys[who].character.size) * elbow_room
+    away = position - senior.position
+    overlap = room - away.length()
+    if overlap > 0.0 {
+      direction = if away.length() > 0.0 { away } else { Vector { y: 1.0 } }
+      position += direction.with_length(overlap / 2.0)
+    }
+  }
+
+  position
+}
