@@ -1,0 +1,23 @@
+import ./shore
+
+test "the current runs from the great vent toward the seat beside it" (number: pool.SpringNumber) {
+  spring = Pool(number)
+  vent = spring.vents[0].place
+  flow = Currents(spring).velocity(grid.cell_at(vent))
+  toward_seat = (spring.seats[0] - vent).with_length(1.0)
+  expect flow.x * toward_seat.x + flow.y * toward_seat.y > 0.8 * flow.length() > 10.0
+}
+
+test "a swimmer drags the water after her, and it's calm again later" {
+  var currents = Currents(Pool(1))
+  middle = grid.cell_at(shore.middle)
+  at_rest = currents.velocity(middle)
+  for step in -20..20 {
+    currents.paddle(shore.middle + Vector { x: 3.0 * F64(step) }, Vector { x: 90.0 }, 1.0 / 30.0)
+    currents.advance(1.0 / 30.0)
+  }
+
+  expect currents.velocity(middle).x > at_rest.x + 10.0
+  for _ in 0..300 { currents.advance(1.0 / 30.0) }
+  expect currents.velocity(middle) == at_rest
+}
