@@ -64,7 +64,7 @@ pub fn Currents.advance(edit self, seconds: F64) {
     })
     .filter(eddy => eddy.spin.abs() > faintest_spin)
 
-  @stream = @calm
+  @stream.copy_from(@calm)
   for eddy in @eddies {
     for touched in grid.patch(eddy.place, eddy_radius) {
       index = touched.cell.index()

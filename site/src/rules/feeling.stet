@@ -1,0 +1,132 @@
+// How a monkey decides where to go. She feels the water within her reach, and knows of nothing
+// else.
+import ./grid { Cell }
+import ./pool { Pool }
+import ./ticks { ticks_a_second }
+import ./troop { Monkey, Troop }
+import ./vector { Vector }
+import ./warmth { Warmth }
+import ./water { Water }
+
+// A smaller difference than this isn't worth moving for.
+const noticeable = 400
+
+// Nobody cares to sit in a vent's bubbles.
+const bubbles_radius = 44.0
+
+// A place in the open water, or a seat.
+pub data Spot { place: Vector, seat: Int? = none }
+pub data Felt { spot: Spot, warmth: Warmth }
+
+// The points that a monkey feels, as fractions of her reach. They're set out like a sunflower's
+// seeds, closely enough that a ribbon can't slip between them.
+const whisker_count = 110
+const golden_angle = 2.399963
+
+const whiskers: List<Vector> = List.filled_by(whisker_count, i => {
+  Vector.from_angle(golden_angle * F64(i)) * (F64(i + 1) / F64(whisker_count)).sqrt()
+})
+
+pub fn can_feel(monkey: Monkey, cell: Cell) -> Bool {
+  cell == grid.cell_at(monkey.position)
+    or cell.center().distance_to(monkey.position) <= monkey.character.reach
+}
+
+// Where the monkey would like to be, or none if nowhere tempts her.
+pub fn wish(troop: Troop, who: Int, pool: Pool, water: Water) -> Spot? {
+  require 0 <= who < troop.monkeys.size
+  claim if result is some(spot) { can_feel(troop.monkeys[who], grid.cell_at(spot.place)) }
+
+  // She only swims to open water, or leaves her seat, for somewhere warmer than where she is.
+  claim if result is some(spot) {
+    monkey = troop.monkeys[who]
+    is_resting = spot.seat is not none and (monkey.seat is none or monkey.seat == spot.seat)
+    is_resting or water.at(grid.cell_at(spot.place)) > water.at(grid.cell_at(monkey.position))
+  }
+
+  monkey = troop.monkeys[who]
+  choose(
+    monkey,
+    water.at(grid.cell_at(monkey.position)),
+    feel(spots_in_reach(troop, who, pool), water),
+  )
+}
+
+fn feel(spots: [Spot], water: Water) -> List<Felt> {
+  spots.map(spot => Felt { spot, warmth: water.at(grid.cell_at(spot.place)) })
+}
+
+pub spec fn feel_alike(monkey: Monkey, one: Water, other: Water) -> Bool {
+  every cell: Cell {
+    if can_feel(monkey, cell) { one.at(cell) == other.at(cell) }
+  }
+}
+
+// However the water beyond a monkey's reach is changed, she wishes for the same thing.
+pub proof fn far_water_is_ignored(troop: Troop, who: Int, pool: Pool, one: Water, other: Water) {
+  require 0 <= who < troop.monkeys.size
+  require feel_alike(troop.monkeys[who], one, other)
+  claim identical(wish(troop, who, pool, one), wish(troop, who, pool, other))
+
+  monkey = troop.monkeys[who]
+  spots = spots_in_reach(troop, who, pool)
+  alike_at(monkey, one, other, grid.cell_at(monkey.position))
+  prove every i in 0..spots.size { identical(feel(spots, one)[i], feel(spots, other)[i]) } by {
+    alike_at(monkey, one, other, grid.cell_at(spots[i].place))
+  }
+
+  prove identical(feel(spots, one), feel(spots, other))
+}
+
+proof fn alike_at(monkey: Monkey, one: Water, other: Water, cell: Cell) {
+  require feel_alike(monkey, one, other) and can_feel(monkey, cell)
+  claim one.at(cell) == other.at(cell)
+}
+
+fn spots_in_reach(troop: Troop, who: Int, pool: Pool) -> List<Spot> {
+  require 0 <= who < troop.monkeys.size
+  claim every spot in result { can_feel(troop.monkeys[who], grid.cell_at(spot.place)) }
+
+  monkey = troop.monkeys[who]
+  var spots = List<Spot>()
+  for whisker in whiskers {
+    place = monkey.position + whisker * monkey.character.reach
+    if is_open_water(pool, place) { spots.push(Spot { place }) }
+  }
+
+  for seat, place in pool.seats {
+    if troop.may_take(who, seat) { spots.push(Spot { place, seat }) }
+  }
+
+  spots.filter(spot => can_feel(monkey, grid.cell_at(spot.place)))
+}
+
+fn is_open_water(spring: Pool, place: Vector) -> Bool {
+  spring.shore.extent(place) <= pool.swimming_extent
+    and spring.vents.all(vent => vent.place.distance_to(place) > bubbles_radius)
+}
+
+fn choose(monkey: Monkey, here: Warmth, felt: [Felt]) -> Spot? {
+  tempting = felt.filter(it => it.warmth > here + noticeable or is_restful(monkey, it.spot))
+  tempting.max_by(it => appeal(monkey, it))?.spot
+}
+
+// A swimmer is glad of any seat, and a sitter of her own.
+fn is_restful(monkey: Monkey, spot: Spot) -> Bool {
+  spot.seat is not none and (monkey.seat is none or monkey.seat == spot.seat)
+}
+
+// A seat feels a little warmer than it is, and more so to a monkey who needs a rest.
+fn appeal(monkey: Monkey, felt: Felt) -> Int {
+  if felt.spot.seat is none { return felt.warmth }
+
+  comfort = felt.warmth / 4
+  felt.warmth
+    + if is_restful(monkey, felt.spot) { max(comfort, weariness(monkey)) } else { comfort }
+}
+
+// It builds up while she swims, and wears off while she sits.
+fn weariness(monkey: Monkey) -> Int {
+  seconds = min(monkey.ticks / ticks_a_second, 60)
+  if monkey.seat is none { (seconds - 3) * 3500 } else { 32_000 - seconds * 3000 }
+}

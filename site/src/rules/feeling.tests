@@ -1,0 +1,61 @@
+import ./shore
+
+const spring = Pool(1)
+
+// This seat has no vent near it.
+const ledge = 2
+
+// Goro has sat on the ledge for so long that he's rested, and Hana swims beside it.
+fn troop_with(sitter: Int) -> Troop {
+  var troop = Troop()
+  troop.join(:hana, inward(50.0))
+  troop.join(:goro, inward(50.0))
+  for _ in 0..600 { troop.make(sitter, :sit(ledge, spring.seats[ledge])) }
+  troop
+}
+
+fn inward(distance: F64) -> Vector {
+  spring.seats[ledge] + (shore.middle - spring.seats[ledge]).with_length(distance)
+}
+
+fn warmed_at(place: Vector, strength: F64) -> Water {
+  var water = Water()
+  water.feed(place, 40.0, strength)
+  water
+}
+
+test "a sitter stays put in water that's all alike" {
+  expect wish(troop_with(1), 1, spring, Water())?.seat == ledge
+}
+
+test "warm water within reach draws a sitter out, and toward it" {
+  spot = wish(troop_with(1), 1, spring, warmed_at(inward(70.0), 0.8)) else panic("he has no wish")
+  expect spot.seat is none and spot.place.distance_to(inward(70.0)) < 25.0
+}
+
+test "the hottest water goes unnoticed if it's out of reach" {
+  expect wish(troop_with(1), 1, spring, warmed_at(inward(140.0), 1.0))?.seat == ledge
+}
+
+test "it takes more than slightly warmer water to beat a warm seat" {
+  var water = warmed_at(spring.seats[ledge], 0.6)
+  water.feed(inward(85.0), 40.0, 0.68)
+  expect wish(troop_with(1), 1, spring, water)?.seat == ledge
+  water.feed(inward(85.0), 40.0, 0.9)
+  expect wish(troop_with(1), 1, spring, water)?.seat is none
+}
+
+test "a senior wishes for a junior's warm seat, but a junior doesn't wish for a senior's" {
+  water = warmed_at(spring.seats[ledge], 0.8)
+  expect wish(troop_with(0), 1, spring, water)?.seat == ledge
+  expect wish(troop_with(1), 0, spring, water)?.seat is none
+}
+
+test "a long swim makes a cool seat better than warm water" {
+  water = warmed_at(inward(100.0), 0.3)
+  var troop = Troop()
+  troop.join(:hana, inward(50.0))
+  expect wish(troop, 0, spring, water)?.seat is none
+  for _ in 0..600 { troop.make(0, :swim(inward(50.0), Vector {})) }
+  expect wish(troop, 0, spring, water)?.seat == ledge
+}
