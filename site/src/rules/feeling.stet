@@ -12,7 +12,7 @@ import ./water { Water }
 const noticeable = 400
 
 // Nobody cares to sit in a vent's bubbles.
-const bubbles_radius = 44.0
+const bubbles_radius = 60.0
 
 // A place in the open water, or a seat.
 pub data Spot { place: Vector, seat: Int? = none }
@@ -120,7 +120,7 @@ fn is_restful(monkey: Monkey, spot: Spot) -> Bool {
 fn appeal(monkey: Monkey, felt: Felt) -> Int {
   if felt.spot.seat is none { return felt.warmth }
 
-  comfort = felt.warmth / 4
+  comfort = min(felt.warmth / 2, 17_000)
   felt.warmth
     + if is_restful(monkey, felt.spot) { max(comfort, weariness(monkey)) } else { comfort }
 }

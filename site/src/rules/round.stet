@@ -1,0 +1,100 @@
+// One round of the game, a tick at a time.
+import ./cast
+import ./currents { Currents }
+import ./grid
+import ./pool { Pool, SpringNumber }
+import ./shore
+import ./swimming
+import ./ticks { tick_seconds, ticks_a_second }
+import ./troop { Monkey, Troop }
+import ./vector { Vector }
+import ./water { Water }
+
+pub const round_seconds = 90
+pub const round_ticks = round_seconds * ticks_a_second
+
+// The vents run for this long before anyone gets in, so that their plumes have formed.
+const warm_up_ticks = 9 * ticks_a_second
+
+// A vent has a small, fierce mouth, and warmth also seeps up through the floor around it.
+const mouth_radius = 24.0
+const mouth_strength = 0.3
+const seep_radius = 190.0
+const seep_strength = 0.0009
+
+// The youngster is the troop's first monkey. `churn` is that of her latest strokes.
+pub type Round {
+  pub readonly pool: Pool,
+  pub readonly water: Water,
+  pub readonly currents: Currents,
+  pub readonly troop: Troop = Troop(),
+  pub readonly best_seat: Int = 0,
+  pub readonly tick: Int = -warm_up_ticks,
+  pub readonly churn: F64 = 0.0,
+}
+
+pub fn Round.new(number: SpringNumber) -> Round {
+  spring = Pool(number)
+  var round = Round { pool: spring, water: Water(), currents: Currents(spring) }
+  while round.tick < 0 { round.move_water() }
+  round.seat_troop()
+  round
+}
+
+// The elders take the warmest seats in order of rank, and the youngster is left in the cold middle.
+fn Round.seat_troop(edit self) {
+  warmest_first = List
+    .filled_by(@pool.seats.size, seat => seat)
+    .sorted_by(seat => -@water.at(grid.cell_at(@pool.seats[seat])))
+  @best_seat = warmest_first[0]
+  @troop.join(cast.youngster, shore.middle)
+  for i, elder in @pool.elders {
+    seat = warmest_first[@pool.elders.size - 1 - i]
+    @troop.join(elder, @pool.seats[seat])
+    @troop.make(i + 1, :sit(seat, @pool.seats[seat]))
+  }
+}
+
+pub fn Round.youngster(self) -> Monkey { @troop.monkeys[0] }
+pub fn Round.is_over(self) -> Bool { @tick >= round_ticks }
+
+// `aim` is where the player is leading the youngster, if anywhere.
+pub fn Round.advance(edit self, aim: Vector?) {
+  if @is_over() { return }
+
+  // The elders move first, so that each junior makes way for where her seniors now are.
+  for who in reverse 1..@troop.monkeys.size {
+    @troop.make(who, swimming.elder_move(@troop, who, @pool, @water, @current_under(who)))
+  }
+
+  @paddle(aim)
+  @move_water()
+}
+
+fn Round.current_under(self, who: Int) -> Vector {
+  @currents.velocity(grid.cell_at(@troop.monkeys[who].position))
+}
+
+fn Round.paddle(edit self, aim: Vector?) {
+  last_velocity = @youngster().velocity
+  @troop.make(0, swimming.youngster_move(@troop, aim, @pool, @water, @current_under(0)))
+  youngster = @youngster()
+  @churn += (swimming.churn(last_velocity, youngster.velocity) - @churn) * 0.25
+  @currents.paddle(youngster.position, youngster.velocity, tick_seconds)
+  @water.stir(youngster.position, @churn)
+}
+
+fn Round.move_water(edit self) {
+  @currents.advance(tick_seconds)
+  @water.flow(cell => @currents.velocity(cell) * tick_seconds)
+  @water.settle()
+  for vent in @pool.vents {
+    vigor = vent.vigor(ticks.seconds(@tick))
+    @water.feed(vent.place, mouth_radius, mouth_strength * vigor * vigor)
+    if @tick % 10 == 0 {
+      @water.feed(vent.place, seep_radius, seep_strength * 10.0 * vigor)
+    }
+  }
+
+  @tick += 1
+}

@@ -1,0 +1,53 @@
+import ./players { dash_to_best_seat, hold, lure }
+
+fn holder(round: Round) -> Int? { round.troop.sitter(round.best_seat) }
+fn top_elder(round: Round) -> Int { round.troop.monkeys.size - 1 }
+
+test "the best seat is the one by the great vent, and the top elder starts in it" {
+  round = Round(each(1, 2, 3, 4, 5, 6, 7, 8, 500, 9999))
+  expect round.best_seat == 0 and holder(round) == top_elder(round)
+  expect round.youngster().rank == 1 and round.youngster().seat is none
+  expect round.troop.monkeys[1..].all(elder => elder.seat is not none)
+}
+
+test "left in peace, the top elder keeps the best seat" {
+  var round = Round(each(1, 6, 8))
+  for _ in 0..20 * ticks_a_second {
+    round.advance(shore.middle)
+    expect holder(round) == top_elder(round)
+  }
+}
+
+test "a slow ribbon lures him off, the youngster takes the seat, and an elder takes it back" {
+  set_time_limit(120s)
+  var round = Round(1)
+  lure(edit round, 38.0)
+  expect holder(round) is none
+  dash_to_best_seat(edit round)
+  expect holder(round) == 0
+  while holder(round) == 0 and not round.is_over() { round.advance(none) }
+  expect (holder(round) else 0) > 0 and round.youngster().seat is none
+}
+
+test "the same route at a sprint lures nobody away" {
+  var round = Round(1)
+  lure(edit round, 400.0)
+  expect round.water.wake < 20_000
+  hold(edit round, round.youngster().position, 90)
+  expect holder(round) == top_elder(round)
+}
+
+test "with nobody leading her, the youngster drifts into warmer water" {
+  var round = Round(1)
+  near_vent = round.pool.vents[0].place + (shore.middle - round.pool.vents[0].place) * 0.5
+  players.swim_to(edit round, near_vent, 60.0)
+  before = round.water.at(grid.cell_at(round.youngster().position))
+  for _ in 0..6 * ticks_a_second { round.advance(none) }
+  expect round.water.at(grid.cell_at(round.youngster().position)) > before + 5000
+}
+
+test "a pointer far outside the pool leaves her in the water" {
+  var round = Round(2)
+  hold(edit round, each(Vector { x: -9000.0 }, Vector { x: 800.0, y: 9000.0 }), 90)
+  expect round.pool.shore.extent(round.youngster().position) < 0.94
+}
