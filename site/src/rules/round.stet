@@ -1,6 +1,7 @@
 // One round of the game, a tick at a time.
 import ./cast
 import ./currents { Currents }
+import ./diary { Diary, Entry }
 import ./grid
 import ./pool { Pool, SpringNumber }
 import ./shore
@@ -28,6 +29,7 @@ pub type Round {
   pub readonly water: Water,
   pub readonly currents: Currents,
   pub readonly troop: Troop = Troop(),
+  pub readonly diary: Diary = Diary(),
   pub readonly best_seat: Int = 0,
   pub readonly tick: Int = -warm_up_ticks,
   pub readonly churn: F64 = 0.0,
@@ -56,6 +58,9 @@ fn Round.seat_troop(edit self) {
 }
 
 pub fn Round.youngster(self) -> Monkey { @troop.monkeys[0] }
+pub fn Round.holder(self) -> Int? { @troop.sitter(@best_seat) }
+pub fn Round.is_gliding(self) -> Bool { @churn < 0.08 }
+pub fn Round.score(self) -> Size { @diary.ticks_in_best_seat(0) }
 pub fn Round.is_over(self) -> Bool { @tick >= round_ticks }
 
 // `aim` is where the player is leading the youngster, if anywhere.
@@ -69,6 +74,8 @@ pub fn Round.advance(edit self, aim: Vector?) {
 
   @paddle(aim)
   @move_water()
+  entry = Entry { holder: @holder(), place: @youngster().position, is_gliding: @is_gliding() }
+  @diary.note(entry, @water)
 }
 
 fn Round.current_under(self, who: Int) -> Vector {

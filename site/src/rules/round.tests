@@ -1,11 +1,10 @@
 import ./players { dash_to_best_seat, hold, lure }
 
-fn holder(round: Round) -> Int? { round.troop.sitter(round.best_seat) }
 fn top_elder(round: Round) -> Int { round.troop.monkeys.size - 1 }
 
 test "the best seat is the one by the great vent, and the top elder starts in it" {
   round = Round(each(1, 2, 3, 4, 5, 6, 7, 8, 500, 9999))
-  expect round.best_seat == 0 and holder(round) == top_elder(round)
+  expect round.best_seat == 0 and round.holder() == top_elder(round)
   expect round.youngster().rank == 1 and round.youngster().seat is none
   expect round.troop.monkeys[1..].all(elder => elder.seat is not none)
 }
@@ -14,7 +13,7 @@ test "left in peace, the top elder keeps the best seat" {
   var round = Round(each(1, 6, 8))
   for _ in 0..20 * ticks_a_second {
     round.advance(shore.middle)
-    expect holder(round) == top_elder(round)
+    expect round.holder() == top_elder(round)
   }
 }
 
@@ -22,11 +21,11 @@ test "a slow ribbon lures him off, the youngster takes the seat, and an elder ta
   set_time_limit(120s)
   var round = Round(1)
   lure(edit round, 38.0)
-  expect holder(round) is none
+  expect round.holder() is none
   dash_to_best_seat(edit round)
-  expect holder(round) == 0
-  while holder(round) == 0 and not round.is_over() { round.advance(none) }
-  expect (holder(round) else 0) > 0 and round.youngster().seat is none
+  expect round.holder() == 0
+  while round.holder() == 0 and not round.is_over() { round.advance(none) }
+  expect (round.holder() else 0) > 0 and round.youngster().seat is none
 }
 
 test "the same route at a sprint lures nobody away" {
@@ -34,7 +33,7 @@ test "the same route at a sprint lures nobody away" {
   lure(edit round, 400.0)
   expect round.water.wake < 20_000
   hold(edit round, round.youngster().position, 90)
-  expect holder(round) == top_elder(round)
+  expect round.holder() == top_elder(round)
 }
 
 test "with nobody leading her, the youngster drifts into warmer water" {
@@ -50,4 +49,20 @@ test "a pointer far outside the pool leaves her in the water" {
   var round = Round(2)
   hold(edit round, each(Vector { x: -9000.0 }, Vector { x: 800.0, y: 9000.0 }), 90)
   expect round.pool.shore.extent(round.youngster().position) < 0.94
+}
+
+test "a round ends after 90 seconds, and scores each tick that she spent in the best seat" {
+  set_time_limit(120s)
+  var round = Round(1), seated_ticks = 0
+  lure(edit round, 38.0)
+  expect round.score() == 0
+  seat = round.pool.seats[round.best_seat]
+  for _ in 0..3000 {
+    was_over = round.is_over()
+    round.advance(seat)
+    if not was_over and round.youngster().seat == 0 { seated_ticks += 1 }
+  }
+
+  expect round.tick == 2700 and round.diary.entries.size == 2700
+  expect round.score() == seated_ticks and seated_ticks > 300
 }
