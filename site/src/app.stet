@@ -6,7 +6,7 @@ var round = Round(1)
 
 fn animate(canvas: HTMLCanvasElement) {
   pen = canvas.get_context("2d") else return
-  Scene(pen, @round.pool, 1.0).paint(@round)
+  Scene(pen, @round.pool, 1.0).paint(@round, 0.0)
 }
 
 view Page() {

@@ -4,6 +4,9 @@ import ../rules/grid
 import ../rules/pool { Pool }
 import ../rules/round { Round }
 import ../rules/warmth { Warmth }
+import ./fixtures
+import ./labels
+import ./monkey
 import ./heat { HeatPainter }
 import ./pen { Pen }
 import ./scenery
@@ -23,7 +26,18 @@ pub fn Scene.new(pen: Pen, pool: Pool, scale: F64) -> Scene {
   Scene { pen, heat: HeatPainter(), scenery: scenery.paint(pool, scale) }
 }
 
-pub fn Scene.paint(self, round: Round) {
+// `time` is in seconds, and moves what's only for show.
+pub fn Scene.paint(self, round: Round, time: F64) {
   @heat.paint(@pen, round.water.cells, isotherms)
+  fixtures.paint_seats(@pen, round, time)
+  fixtures.paint_vents(@pen, round, time)
   @pen.draw_image(@scenery, 0, 0, grid.width, grid.height)
+  fixtures.paint_lantern(@pen, round, time)
+  @paint_troop(round, time)
+}
+
+fn Scene.paint_troop(self, round: Round, time: F64) {
+  back_to_front = round.troop.monkeys.sorted_by(it => it.position.y.to_int_clamped())
+  for it in back_to_front { monkey.paint(@pen, it, it.position, time) }
+  for it in back_to_front { labels.paint_name(@pen, it, it.position, 12.0) }
 }
