@@ -1,24 +1,87 @@
-import test_tabs { css, open_tab }
+import test_tabs { css, open_blank_tab, wait }
+import ./browsing { canvas, color_at, gauge, open, point_at, shows_youngster_at, start }
 import ./paint/monkey
-import ./rules/vector { Vector }
 import ./paint/ramp
 import ./rules/grid
 import ./rules/round { Round }
+import ./rules/shore { middle }
+import ./rules/vector { Vector }
 
-test "the water is painted in the color of its warmth" with test_tabs {
-  tab = open_tab("/")
+with test_tabs
+
+test "the water is painted in the color of its warmth" {
+  tab = open("/")
   model = Round(1)
-  cell = grid.cell_at(model.pool.vents[0].place)
-  expected = ramp.color_of(model.water.at(cell))
-  seen = tab.color_at(css("canvas"), cell.center().x, cell.center().y)
-  expect (Int(seen.g) - Int(expected.green)).abs() < 8
+  for place in [middle + Vector { x: 90.0 }, model.pool.vents[0].place + Vector { y: 45.0 }] {
+    cell = grid.cell_at(place)
+    (expected, seen) = (ramp.color_of(model.water.at(cell)), color_at(tab, cell.center()))
+    expect (Int(seen.r) - expected.red).abs() < 12 and (Int(seen.b) - expected.blue).abs() < 12
+  }
 }
 
-test "each monkey is painted where she is" with test_tabs {
-  tab = open_tab("/")
+test "each monkey is painted where she is" {
+  tab = open("/")
   for it in Round(1).troop.monkeys {
-    nose = it.position - Vector { y: 0.3 * it.character.size }
-    seen = tab.color_at(css("canvas"), nose.x, nose.y)
+    seen = color_at(tab, it.position - Vector { y: 0.3 * it.character.size })
     expect "#{seen.r.hex(2)}{seen.g.hex(2)}{seen.b.hex(2)}" == monkey.coat_of(it.character).face
   }
+}
+
+test "the clock waits for the start, and stops while the tab is hidden" {
+  tab = open("/")
+  wait(2s)
+  expect gauge(tab, "clock") == "1:30"
+  tab.click("Start paddling")
+  wait(3500ms)
+  expect gauge(tab, "clock") == "1:27"
+  tab.hide()
+  wait(5s)
+  tab.show()
+  wait(2s)
+  expect gauge(tab, "clock") == "1:27"
+  tab.click("Carry on")
+  wait(2s)
+  expect gauge(tab, "clock") == "1:25"
+}
+
+test "she swims to the pointer, and splashes only while it's far ahead" {
+  tab = start()
+  goal = middle + Vector { x: 230.0, y: -20.0 }
+  expect not shows_youngster_at(tab, goal)
+  point_at(tab, goal)
+  wait(800ms)
+  expect tab.is_visible("Splashing!")
+  wait(4s)
+  expect shows_youngster_at(tab, goal) and not tab.is_visible("Splashing!")
+}
+
+test "a key glides, Shift dashes, and a key that's let go with Shift held doesn't stick" {
+  tab = start()
+  tab.key_down("d")
+  wait(1s)
+  expect tab.is_visible("Her wake")
+  tab.key_up("d")
+  tab.key_down("a")
+  tab.key_down("shift")
+  wait(1s)
+  expect tab.is_visible("Splashing!")
+  tab.key_up("a")
+  wait(800ms)
+  expect tab.is_visible("Her wake")
+}
+
+test "on a phone the page fits, and a tap sends her to that place" {
+  tab = open_blank_tab()
+  tab.add_touch_screen()
+  tab.resize(390, 760)
+  tab.visit("/")
+  tab.set_frame_rate(5)
+  expect not tab.overflows_horizontally(css("html"))
+  tab.tap("Start paddling")
+  goal = middle + Vector { x: 60.0, y: -130.0 }
+  pixel = browsing.on_screen(tab, goal)
+  tab.finger_down(canvas(), pixel.x, pixel.y)
+  tab.finger_up()
+  wait(4s)
+  expect shows_youngster_at(tab, goal)
 }

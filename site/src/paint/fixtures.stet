@@ -57,18 +57,19 @@ pub fn paint_lantern(pen: Pen, round: Round, time: F64) {
   foot = round.pool.shore.confine(shore.middle + (seat + downstream - shore.middle) * 2.0, 1.06)
   pen.save()
   pen.translate(foot.x, max(foot.y + 16.0, 66.0))
+  flicker = 0.04 * (time * 7.0).sin() * (time * 2.3).sin()
+  glow(pen, Vector { y: -32.0 }, 90.0, "255 196 90", 0.75 + flicker)
   oval(pen, 0.0, 0.0, 16.0, 6.0, "#2a3048")
-  pen.fill_style = "#5d6380"
+  pen.fill_style = "#454b68"
   pen.fill_rect(-5, -20, 10, 20)
   pen.fill_rect(-14, -24, 28, 5)
   pen.fill_rect(-11, -42, 22, 19)
   pen.fill_style = "#ffe9a8"
   pen.fill_rect(-7, -39, 14, 13)
-  paint_roof(pen, -41.0, 24.0, "#3c425c")
+  paint_roof(pen, -41.0, 24.0, "#2a3048")
   paint_roof(pen, -45.0, 20.0, "#f4f7ff")
-  disc(pen, Vector { y: -59.0 }, 3.5, "#3c425c")
-  flicker = 0.04 * (time * 7.0).sin() * (time * 2.3).sin()
-  glow(pen, Vector { y: -32.0 }, 80.0, "255 196 90", 0.55 + flicker)
+  disc(pen, Vector { y: -59.0 }, 3.5, "#2a3048")
+  glow(pen, Vector { y: -32.0 }, 22.0, "255 210 110", 0.6 + flicker)
   pen.restore()
 }
 
