@@ -26,6 +26,7 @@ main {
   max-width: 720px;
   margin: auto;
   padding: 12px 8px 24px;
+  background: none;
 }
 
 /* With more room, the spring is as large as the window allows, and the rest goes beside it. */
@@ -37,6 +38,20 @@ main {
     max-width: none;
     min-height: 100dvh;
     padding: 16px;
+  }
+
+  main .hint {
+    position: absolute;
+    top: 10px;
+    left: 50%;
+    translate: -50% 0;
+    width: max-content;
+    max-width: 94%;
+    min-height: 0;
+    padding: 6px 18px;
+    border-radius: 18px;
+    background: rgb(16 21 42 / 0.82);
+    pointer-events: none;
   }
 
   main > .stage {
@@ -97,6 +112,27 @@ h1 { font-size: 1.75rem; font-weight: 600; }
   background: white;
   box-shadow: 0 0 0 2px #10152a;
 }
+
+.hint { min-height: 3.6em; margin: 0; padding: 10px 8px 0; text-align: center; }
+
+.panel { align-self: start; padding: 14px; border-radius: var(--radius); background: var(--panel); }
+.panel h2 { margin-bottom: 8px; font-size: 1.15rem; font-weight: 600; }
+.portrait { flex: none; width: 38px; height: 38px; }
+
+.story { display: flex; gap: 12px; align-items: center; font: italic 1.08rem/1.35 var(--font-heading); }
+.story .portrait { width: 60px; height: 60px; }
+.guide ol { display: grid; gap: 10px; margin: 14px 0; padding-left: 1.4em; color: #d5d9ea; }
+.guide b, .guide li::marker { color: var(--gold); font-weight: 600; }
+.keys { color: var(--soft); font-size: 0.85rem; }
+
+.ladder { display: grid; gap: 2px; margin: 0 -6px; padding: 0; list-style: none; }
+.ladder li { display: flex; gap: 10px; align-items: center; margin: 0; padding: 3px 8px; border-radius: 9px; }
+.ladder .rank { color: var(--soft); font-weight: 600; }
+.ladder .name { flex: 1; font-weight: 600; line-height: 1.2; }
+.ladder small { display: block; color: var(--soft); font-weight: 400; }
+.ladder .doing { color: var(--soft); font-size: 0.85rem; }
+.ladder .holder { background: rgb(255 217 119 / 0.14); }
+.ladder .holder .doing { color: var(--gold); font-weight: 600; }
 
 @media (max-aspect-ratio: 5/4), (max-width: 639px), (max-height: 480px) {
   h1 { font-size: 1.3rem; }

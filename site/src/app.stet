@@ -1,6 +1,8 @@
 import ./controls
 import ./game
 import ./gauges { Gauges }
+import ./guide { Guide }
+import ./ladder { Ladder }
 import ./stage { Stage }
 
 view Page() {
@@ -12,5 +14,6 @@ view Page() {
     <header><h1>"The Warmest Seat"</h1></header>
     <Gauges/>
     <Stage/>
+    if game.phase is :ready | :paused { <Guide/> } else { <Ladder/> }
   </main>
 }

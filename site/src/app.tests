@@ -1,4 +1,5 @@
 import test_tabs { css, open_blank_tab, wait }
+import ./rules/pool { Pool }
 import ./browsing { canvas, color_at, gauge, open, point_at, shows_youngster_at, start }
 import ./paint/monkey
 import ./paint/ramp
@@ -84,4 +85,23 @@ test "on a phone the page fits, and a tap sends her to that place" {
   tab.finger_up()
   wait(4s)
   expect shows_youngster_at(tab, goal)
+}
+
+test "a glide from the vent leaves a hot ribbon, and frees the best seat for her" {
+  set_time_limit(120s)
+  tab = start()
+  expect gauge(tab, "wake") == "34.0 °C" and color_at(tab, middle + Vector { x: 40.0 }).r < 60
+  expect tab.is_visible("Swim over the great vent to fill her wake with heat.")
+  expect tab.texts(css(".ladder .rank")) == ["3", "2", "1"]
+  expect tab.texts(css(".ladder small"))
+    == ["a strong swimmer", "quick and curious", "the youngest"]
+  expect tab.texts(css(".doing")) == ["best seat", "sitting", "swimming"]
+  browsing.lure(tab, Pool(1))
+  expect tab.is_visible("The best seat is free. Dash for it, and stop there!")
+  expect "40.0 °C" < gauge(tab, "wake") < "44.0 °C"
+  expect gauge(tab, "score") == "0.0 s"
+  point_at(tab, Pool(1).seats[0])
+  wait(4s)
+  expect shows_youngster_at(tab, Pool(1).seats[0]) and tab.count(css(".counting")) == 1
+  expect tab.texts(css(".doing"))[2] == "best seat" and tab.has_text(css(".holder"), "Mame")
 }

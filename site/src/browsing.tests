@@ -1,6 +1,8 @@
 // Steps and questions that the page tests share. Places are in the units of the picture.
 import test_tabs { BrowserTab, TestColor, css, open_blank_tab, wait }
 import ./rules/grid
+import ./rules/pool { Pool }
+import ./rules/shore { middle }
 import ./rules/vector { Vector }
 
 pub fn canvas() -> Text { css(".stage > canvas") }
@@ -41,3 +43,22 @@ pub fn shows_youngster_at(tab: BrowserTab, place: Vector) -> Bool {
 }
 
 pub fn gauge(tab: BrowserTab, name: Str) -> Text { tab.texts(css(".gauges .{name} dd"))[0] }
+
+// Moves the pointer along a line at a gliding pace, as a hand would.
+pub fn glide(tab: BrowserTab, from: Vector, to: Vector) {
+  steps = (from.distance_to(to) / 28.0).ceil()
+  for step in 1..=steps.to_int_clamped() {
+    point_at(tab, from + (to - from) * (F64(step) / steps))
+    wait(400ms)
+  }
+}
+
+// Fills her wake at the great vent, and leads the top elder across the pool.
+pub fn lure(tab: BrowserTab, spring: Pool) {
+  (vent, seat) = (spring.vents[0].place, spring.seats[0])
+  beside_seat = seat + (middle - seat).with_length(60.0)
+  point_at(tab, vent)
+  wait(3s)
+  glide(tab, vent, beside_seat)
+  glide(tab, beside_seat, middle + (middle - seat) * 0.3)
+}

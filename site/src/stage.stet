@@ -1,9 +1,10 @@
-// The canvas, and the button that lies over it.
+// The canvas, and what lies over it.
 import browser
 import icons { Icon }
 import ./controls
 import ./game
 import ./paint/scene { Scene }
+import ./rules/coach
 import ./rules/grid
 
 pub view Stage() {
@@ -17,6 +18,9 @@ pub view Stage() {
       on.pointerleave={controls.leave(event)}
       on.pointercancel={controls.let_go()}
     ></canvas>
+    if game.phase == :playing {
+      <p class="hint" role="status">{coach.hint(game.round).words()}</p>
+    }
     if game.phase is :ready | :paused {
       <button class="primary start" autofocus on.click={game.play()}>
         <Icon name={icons.play}/>
@@ -28,15 +32,27 @@ pub view Stage() {
 
 fn animate(canvas: HTMLCanvasElement) {
   pen = canvas.get_context("2d") else return
+  is_still = Window.matches_media("(prefers-reduced-motion: reduce)")
+  var last_frame = 0.0
   loop {
     (number, scale) = (game.round.pool.number, scale_of(canvas))
-    picture = Scene(pen, game.round.pool, scale)
-    var time = 0.0
+    var picture = Scene(pen, game.round.pool, scale)
     while (game.round.pool.number, scale_of(canvas)) == (number, scale) {
-      picture.paint(game.round, time, game.spare_seconds)
-      time = await Window.next_frame() / 1000.0
+      paint(picture)
+      now = await Window.next_frame()
+      if not is_still {
+        picture.advance(game.round, min(now - last_frame, 100.0) / 1000.0)
+      }
+
+      last_frame = now
     }
   }
+}
+
+fn paint(picture: Scene) {
+  aim = if game.phase == :playing { controls.aim(game.round.youngster().position) } else { none }
+  picture.paint(game.round, aim, game.spare_seconds)
+  if game.phase == :ready { picture.paint_signs(game.round) }
 }
 
 // Enough pixels to be sharp. It moves in steps, so that resizing the window seldom repaints the

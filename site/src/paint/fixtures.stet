@@ -39,6 +39,7 @@ fn paint_vent(pen: Pen, vent: Vent, vigor: F64, time: F64) {
   for stone in 0..8 {
     place = vent.place + Vector.from_angle(tau * F64(stone) / 8.0) * mouth
     disc(pen, place, mouth * (0.24 + 0.04 * F64(stone % 3)), "rgb(50 22 30 / 0.35)")
+    stroke(pen, "rgb(255 255 255 / 0.2)", 1.0)
   }
 
   for bubble in 0..(vigor * 16.0).to_int_clamped() {

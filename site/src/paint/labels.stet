@@ -2,10 +2,12 @@
 import browser
 import ../rules/cast
 import ../rules/grid
+import ../rules/round { Round }
+import ../rules/shore
 import ../rules/troop { Monkey }
 import ../rules/vector { Vector }
 import ./fixtures { gold }
-import ./pen { Pen, fill }
+import ./pen { Pen, disc, fill, stroke }
 
 const night = "rgb(16 21 42 / 0.82)"
 
@@ -28,4 +30,29 @@ pub fn paint_name(pen: Pen, monkey: Monkey, place: Vector, size: F64) {
   if monkey.character == cast.youngster { return }
   below = place + Vector { y: monkey.character.size + size * 0.7 }
   paint_tag(pen, below, "{monkey.rank} {monkey.character.title}", size)
+}
+
+// Points out the three things that a new player has to find.
+pub fn paint_signs(pen: Pen, round: Round, size: F64) {
+  (seat, vent) = (round.pool.seats[round.best_seat], round.pool.vents[0].place)
+  apart = (seat - vent).with_length(1.6 * size)
+  paint_sign(pen, seat, 44.0, inward(seat, size) + apart, "The best seat", size)
+  paint_sign(pen, vent, 16.0, inward(vent, size) - apart, "The great vent", size)
+  paint_tag(pen, round.youngster().position + Vector { y: 26.0 + size }, "You", size, is_gold: true)
+}
+
+fn inward(place: Vector, size: F64) -> Vector {
+  way = (shore.middle - place).with_length(1.0)
+  place + Vector { x: way.x * (70.0 + 4.0 * size), y: way.y * (75.0 + size) }
+}
+
+// A tag with a line, which stops `gap` short of the thing that it points to.
+fn paint_sign(pen: Pen, thing: Vector, gap: F64, tag: Vector, words: Str, size: F64) {
+  tip = thing + (tag - thing).with_length(gap)
+  pen.begin_path()
+  pen.move_to(tip.x, tip.y)
+  pen.line_to(tag.x, tag.y)
+  stroke(pen, gold, 2.0)
+  disc(pen, tip, 3.0, gold)
+  paint_tag(pen, tag, words, size, is_gold: true)
 }

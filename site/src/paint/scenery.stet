@@ -3,6 +3,7 @@
 import browser
 import math { tau }
 import random { Rng }
+import ./weather { anywhere }
 import ../rules/grid
 import ../rules/pool { Pool }
 import ../rules/shore
@@ -21,10 +22,6 @@ pub fn paint(pool: Pool, scale: F64) -> HTMLCanvasElement {
   paint_rocks(pen, pool, edit rng)
   paint_pines(pen, pool, edit rng)
   pen.canvas
-}
-
-fn anywhere(edit rng: Rng) -> Vector {
-  Vector { x: rng.float() * grid.width, y: rng.float() * grid.height }
 }
 
 fn paint_snow(pen: Pen, edit rng: Rng) {

@@ -1,7 +1,7 @@
 // Who's who. `reach` is how far a monkey can feel the water, and `pace` is how fast she swims, in
 // units a second.
 pub table Character | title: Str | habit: Str             | size: F64 | reach: F64 | pace: F64 {
-  mame              | "Mame"     | "the youngest"         | 20.0      | 50.0       | 270.0
+  mame              | "Mame"     | "the youngest"         | 20.0      | 70.0       | 270.0
   goro              | "Goro"     | "slow to move"         | 32.0      | 96.0       | 58.0
   ume               | "Ume"      | "feels heat from afar" | 28.0      | 132.0      | 62.0
   kenta             | "Kenta"    | "a strong swimmer"     | 29.0      | 104.0      | 92.0

@@ -9,7 +9,7 @@ import ./vector { Vector }
 
 const circling = 4200.0
 const eddy_radius = 46.0
-const eddy_spacing = 34.0
+const eddy_spacing = 38.0
 const eddy_seconds = 1.5
 const faintest_spin = 40.0
 
@@ -51,7 +51,8 @@ pub fn Currents.paddle(edit self, swimmer: Vector, velocity: Vector, seconds: F6
   if @distance_since_eddy < eddy_spacing { return }
 
   sideways = Vector { x: -velocity.y, y: velocity.x }.with_length(20.0)
-  @eddies.push(Eddy { place: swimmer + sideways * @side, spin: 11.0 * velocity.length() * @side })
+  spin = velocity.length() * (8.0 + velocity.length() / 14.0)
+  @eddies.push(Eddy { place: swimmer + sideways * @side, spin: spin * @side })
   @distance_since_eddy = 0.0
   @side = -@side
 }

@@ -12,7 +12,7 @@ import ./water { Water }
 const noticeable = 400
 
 // Nobody cares to sit in a vent's bubbles.
-const bubbles_radius = 60.0
+const bubbles_radius = 70.0
 
 // A place in the open water, or a seat.
 pub data Spot { place: Vector, seat: Int? = none }
@@ -107,8 +107,12 @@ fn is_open_water(spring: Pool, place: Vector) -> Bool {
 }
 
 fn choose(monkey: Monkey, here: Warmth, felt: [Felt]) -> Spot? {
-  tempting = felt.filter(it => it.warmth > here + noticeable or is_restful(monkey, it.spot))
-  tempting.max_by(it => appeal(monkey, it))?.spot
+  felt.filter(it => is_tempting(monkey, here, it)).max_by(it => appeal(monkey, it))?.spot
+}
+
+fn is_tempting(monkey: Monkey, here: Warmth, felt: Felt) -> Bool {
+  if felt.warmth > here + noticeable { return true }
+  is_restful(monkey, felt.spot) and (monkey.seat is not none or appeal(monkey, felt) >= here)
 }
 
 // A swimmer is glad of any seat, and a sitter of her own.
@@ -116,17 +120,19 @@ fn is_restful(monkey: Monkey, spot: Spot) -> Bool {
   spot.seat is not none and (monkey.seat is none or monkey.seat == spot.seat)
 }
 
-// A seat feels a little warmer than it is, and more so to a monkey who needs a rest.
+// A seat feels a little warmer than it is, and to a weary monkey even a cold one feels good.
 fn appeal(monkey: Monkey, felt: Felt) -> Int {
   if felt.spot.seat is none { return felt.warmth }
 
-  comfort = min(felt.warmth / 2, 17_000)
-  felt.warmth
-    + if is_restful(monkey, felt.spot) { max(comfort, weariness(monkey)) } else { comfort }
+  // One who has only just got up isn't ready to sit down again.
+  is_curious = monkey.seat is none and monkey.ticks < 4 * ticks_a_second
+  comfort = if is_curious { 0 } else { min(felt.warmth / 4, 13_000) }
+  relief = if is_restful(monkey, felt.spot) { weariness(monkey) + felt.warmth / 8 } else { 0 }
+  max(felt.warmth + comfort, relief)
 }
 
 // It builds up while she swims, and wears off while she sits.
 fn weariness(monkey: Monkey) -> Int {
-  seconds = min(monkey.ticks / ticks_a_second, 60)
-  if monkey.seat is none { (seconds - 3) * 3500 } else { 32_000 - seconds * 3000 }
+  seconds = min(monkey.ticks / ticks_a_second, 18)
+  if monkey.seat is none { (seconds - 3) * 4000 } else { 72_000 - seconds * 7000 }
 }

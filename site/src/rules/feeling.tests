@@ -59,3 +59,10 @@ test "a long swim makes a cool seat better than warm water" {
   for _ in 0..600 { troop.make(0, :swim(inward(50.0), Vector {})) }
   expect wish(troop, 0, spring, water)?.seat == ledge
 }
+
+test "a fresh swimmer in the warmest water doesn't leave it for a cold seat" {
+  var troop = Troop()
+  troop.join(:hana, inward(70.0))
+  place = grid.cell_at(inward(70.0)).center()
+  expect wish(troop, 0, spring, warmed_at(place, 0.9)) is none
+}

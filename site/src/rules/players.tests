@@ -21,10 +21,31 @@ pub fn lure(edit round: Round, lead: F64) {
   swim_to(edit round, vent, 120.0)
   hold(edit round, vent, 20)
   swim_to(edit round, seat + (shore.middle - seat).with_length(60.0), min(lead, 200.0))
-  swim_to(edit round, shore.middle + (shore.middle - seat) * 0.4, lead)
+  swim_to(edit round, shore.middle + (shore.middle - seat) * 0.7, lead)
 }
 
 pub fn dash_to_best_seat(edit round: Round) {
   seat = round.pool.seats[round.best_seat]
   for _ in 0..75 { round.advance(seat) }
+}
+
+// Plays a whole round as someone would who watches the elders, and waits for them to keep up.
+pub fn play_attentively(edit round: Round) {
+  (vent, seat) = (round.pool.vents[0].place, round.pool.seats[round.best_seat])
+  far_side = shore.middle + (shore.middle - seat) * 0.7
+  while not round.is_over() {
+    swim_to(edit round, vent, 120.0)
+    hold(edit round, vent, 25)
+    swim_to(edit round, seat + (shore.middle - seat).with_length(60.0), 34.0)
+    while round.water.wake > 40_000 and not round.is_over() {
+      here = round.youngster().position
+      if here.distance_to(far_side) < 20.0 { break }
+      has_straggler =
+        round.troop.monkeys[1..].any(elder => 75.0 < elder.position.distance_to(here) < 130.0)
+      round.advance(here + (far_side - here).with_length(if has_straggler { 18.0 } else { 36.0 }))
+    }
+
+    if round.holder() is none { dash_to_best_seat(edit round) }
+    while round.holder() == 0 and not round.is_over() { round.advance(seat) }
+  }
 }

@@ -9,7 +9,8 @@ pub const last_spring = 9999
 pub type SpringNumber = Int where 1 <= it <= last_spring, "Springs are numbered from 1 to 9999."
 
 const seat_count = 11
-const seat_extent = 0.89
+const seat_extent = 0.88
+const vent_distance = 86.0
 
 // Nobody swims further out than this.
 pub const swimming_extent = 0.93
@@ -25,7 +26,7 @@ pub fn Vent.vigor(self, seconds: F64) -> F64 {
   match @flow {
     :steady => 1.0
     :fitful(phase) =>
-      0.5 * (0.5 + 1.5 * (tau * (seconds / vent_cycle_seconds + phase)).sin()).clamp(0.0, 1.0)
+      0.5 * (0.1 + 1.5 * (tau * (seconds / vent_cycle_seconds + phase)).sin()).clamp(0.0, 1.0)
   }
 }
 
@@ -84,8 +85,11 @@ fn seat_angles(shore: Shore, edit rng: Rng) -> List<F64> {
 fn upstream_of(shore: Shore, seat_angle: F64, turning: F64) -> Vector {
   seat = shore.place(seat_angle, seat_extent)
   var angle = seat_angle
-  while shore.place(angle, 0.84).distance_to(seat) < 88.0 { angle -= 0.01 * turning }
-  shore.place(angle, 0.84)
+  while shore.place(angle, seat_extent).distance_to(seat) < vent_distance {
+    angle -= 0.01 * turning
+  }
+
+  shore.place(angle, seat_extent)
 }
 
 // The first springs are the quietest.

@@ -17,11 +17,14 @@ pub const round_ticks = round_seconds * ticks_a_second
 // The vents run for this long before anyone gets in, so that their plumes have formed.
 const warm_up_ticks = 9 * ticks_a_second
 
-// A vent has a small, fierce mouth, and warmth also seeps up through the floor around it.
 const mouth_radius = 24.0
 const mouth_strength = 0.3
-const seep_radius = 190.0
-const seep_strength = 0.0009
+
+// Warmth also seeps up through the floor, most of all near the great vent. It's faint, but it's
+// what leads a stranded elder home. It changes so slowly that it needn't be let in at every tick.
+const seep_radius = 760.0
+const seep_strength = 0.003
+const ticks_between_seeps = 10
 
 // The youngster is the troop's first monkey. `churn` is that of her latest strokes.
 pub type Round {
@@ -98,9 +101,10 @@ fn Round.move_water(edit self) {
   for vent in @pool.vents {
     vigor = vent.vigor(ticks.seconds(@tick))
     @water.feed(vent.place, mouth_radius, mouth_strength * vigor * vigor)
-    if @tick % 10 == 0 {
-      @water.feed(vent.place, seep_radius, seep_strength * 10.0 * vigor)
-    }
+  }
+
+  if @tick % ticks_between_seeps == 0 {
+    @water.feed(@pool.vents[0].place, seep_radius, seep_strength)
   }
 
   @tick += 1

@@ -38,8 +38,8 @@ test "the same route at a sprint lures nobody away" {
 
 test "with nobody leading her, the youngster drifts into warmer water" {
   var round = Round(1)
-  near_vent = round.pool.vents[0].place + (shore.middle - round.pool.vents[0].place) * 0.5
-  players.swim_to(edit round, near_vent, 60.0)
+  beside_plume = round.pool.seats[0] + (shore.middle - round.pool.seats[0]).with_length(90.0)
+  players.swim_to(edit round, beside_plume, 60.0)
   before = round.water.at(grid.cell_at(round.youngster().position))
   for _ in 0..6 * ticks_a_second { round.advance(none) }
   expect round.water.at(grid.cell_at(round.youngster().position)) > before + 5000
@@ -65,4 +65,11 @@ test "a round ends after 90 seconds, and scores each tick that she spent in the 
 
   expect round.tick == 2700 and round.diary.entries.size == 2700
   expect round.score() == seated_ticks and seated_ticks > 300
+}
+
+test "an attentive player can win the seat in a crowded spring, but can't keep it all round" {
+  set_time_limit(120s)
+  var round = Round(each(5, 8))
+  players.play_attentively(edit round)
+  expect 10 * ticks_a_second < round.score() < 70 * ticks_a_second
 }

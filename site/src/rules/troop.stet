@@ -3,7 +3,10 @@ import ./cast { Character }
 import ./vector { Vector }
 
 // Two swimmers may overlap a little, as they would when they huddle.
-const elbow_room = 0.85
+const elbow_room = 0.9
+
+// The part of an overlap that's undone each tick. It's gentle, so a crowd can't box anyone in.
+const firmness = 0.12
 
 // A greater rank is a higher one. `ticks` counts from when she last sat down or got up.
 pub data Monkey {
@@ -106,7 +109,7 @@ fn Troop.clear_of_seniors(self, who: Int, place: Vector) -> Vector {
     overlap = room - away.length()
     if overlap > 0.0 {
       direction = if away.length() > 0.0 { away } else { Vector { y: 1.0 } }
-      position += direction.with_length(overlap / 2.0)
+      position += direction.with_length(overlap * firmness)
     }
   }
 

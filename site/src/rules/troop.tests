@@ -34,8 +34,9 @@ test "a junior who swims into a senior is the one who is moved" {
   x = each(490.0, 500.0)
   var troop = three()
   troop.make(0, :swim(Vector { x }, Vector {}))
+  for _ in 0..30 { troop.make(0, :swim(troop.monkeys[0].position, Vector {})) }
   expect troop.monkeys[2].position == Vector { x: 500.0 }
-  expect troop.monkeys[0].position.distance_to(Vector { x: 500.0 }) > 19.0
+  expect troop.monkeys[0].position.distance_to(Vector { x: 500.0 }) > 45.0
 }
 
 test "a senior swims straight through a junior's place" {

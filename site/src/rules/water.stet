@@ -7,10 +7,10 @@ import ./warmth { Share, Warmth, blend, share, vent_warmth }
 must not panic
 
 // The water changes once a tick, and these are the fractions by which it does so.
-const spreading = share(0.16)
+const spreading = share(0.12)
 const cooling = share(0.002)
 const gathering = share(0.3)
-const calm_loss = 0.0016
+const calm_loss = 0.0012
 const churned_loss = 0.07
 
 const ribbon_radius = 27.0

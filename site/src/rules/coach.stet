@@ -1,0 +1,70 @@
+// What a new player should try next.
+import ./cast { Character }
+import ./round { Round }
+import ./ticks { ticks_a_second }
+import ./troop { Monkey }
+
+// A cooler wake than this won't beat the best seat.
+const tempting_wake = 68_000
+
+// A cooler wake than this won't keep anyone following.
+const spent_wake = 35_000
+
+// A swimmer who is this near the best seat will soon be in it.
+const threatening_distance = 230.0
+
+pub type Hint =
+  | fill_wake
+  | pass_by(Character)
+  | lead_away(Character)
+  | take_seat
+  | enjoy
+  | beware(Character)
+  | turned_out(Character)
+
+pub fn hint(round: Round) -> Hint {
+  rival = top_rival(round)
+  match round.holder() {
+    some(0) => if rival is some(elder) { :beware(elder.character) } else { :enjoy }
+    some(holder) => {
+      elder = round.troop.monkeys[holder].character
+      if had_seat_lately(round) { return :turned_out(elder) }
+      if round.water.wake < tempting_wake { :fill_wake } else { :pass_by(elder) }
+    }
+    none => {
+      if rival is some(elder) and round.water.wake > spent_wake {
+        return :lead_away(elder.character)
+      }
+
+      :take_seat
+    }
+  }
+}
+
+// The highest elder who is swimming near the best seat.
+fn top_rival(round: Round) -> Monkey? {
+  seat = round.pool.seats[round.best_seat]
+  round.troop.monkeys[1..].last_where(elder => {
+    elder.seat is none and elder.position.distance_to(seat) < threatening_distance
+  })
+}
+
+// Whether an elder has just taken the seat straight from her.
+fn had_seat_lately(round: Round) -> Bool {
+  entries = round.diary.entries
+  any tick in max(entries.size - 2 * ticks_a_second, 1)..entries.size {
+    entries[tick - 1].holder == 0 and (entries[tick].holder else 0) > 0
+  }
+}
+
+pub fn Hint.words(self) -> Text {
+  match self {
+    :fill_wake => "Swim over the great vent to fill her wake with heat."
+    :pass_by(elder) => "Now glide slowly past {elder.title}."
+    :lead_away(elder) => "{elder.title} is in the water. Lead the way across the pool."
+    :take_seat => "The best seat is free. Dash for it, and stop there!"
+    :enjoy => "Ahh. The best seat is hers."
+    :beware(elder) => "Enjoy it while it lasts. {elder.title} is close."
+    :turned_out(elder) => "{elder.title} outranks her, and takes the seat."
+  }
+}
