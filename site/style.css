@@ -40,7 +40,9 @@ main {
     padding: 16px;
   }
 
-  main .hint {
+  main > .report { grid-row: 2 / 4; }
+
+  main .hint, main .legend {
     position: absolute;
     top: 10px;
     left: 50%;
@@ -61,6 +63,9 @@ main {
     align-self: start;
   }
 }
+
+button:not(.primary, .ghost) { background: rgb(255 255 255 / 0.1); }
+button:not(.primary, .ghost):hover { background: rgb(255 255 255 / 0.17); }
 
 h1 { font-size: 1.75rem; font-weight: 600; }
 
@@ -133,6 +138,32 @@ h1 { font-size: 1.75rem; font-weight: 600; }
 .ladder .doing { color: var(--soft); font-size: 0.85rem; }
 .ladder .holder { background: rgb(255 217 119 / 0.14); }
 .ladder .holder .doing { color: var(--gold); font-weight: 600; }
+
+.legend { display: flex; flex-wrap: wrap; gap: 2px 16px; justify-content: center; padding-top: 10px; font-size: 0.85rem; }
+.legend > span { display: flex; gap: 6px; align-items: center; }
+.legend .ramp { width: 96px; height: 9px; border-radius: 5px; background: var(--ramp); box-shadow: 0 0 0 1px rgb(255 255 255 / 0.3); }
+.legend .line { width: 20px; border-top: 2px solid white; }
+.legend .dotted { border-top-style: dotted; }
+
+.report { display: grid; gap: 10px; }
+.report h2 { margin: 0; outline: none; }
+.report h2 b { display: block; color: var(--gold); font: 600 3rem/1.1 var(--font-sans); }
+.report h3 { margin-top: 8px; font-size: 1.05rem; font-weight: 600; }
+.report .row > button { flex: 1; }
+.verdict { color: #d5d9ea; }
+
+.yuzu { display: inline-flex; gap: 0.35em; padding-top: 0.15em; font-size: 26px; }
+.yuzu i { position: relative; width: 1em; height: 0.9em; border-radius: 50%; box-shadow: inset 0 0 0 1.5px rgb(255 255 255 / 0.3); }
+.yuzu .earned { background: radial-gradient(circle at 35% 30%, #ffe88f, #ffc41f 45%); box-shadow: none; }
+.yuzu .earned::after { content: ""; position: absolute; inset: -12% 0 84% 45%; border-radius: 80% 20%; background: #4fae62; }
+
+.timeline { display: grid; gap: 2px; margin: 0; padding: 0; list-style: none; }
+.timeline li { display: grid; grid-template-columns: 28px 2.8em 1fr 3.3em; gap: 7px; align-items: center; margin: 0; }
+.timeline .portrait { width: 28px; height: 28px; }
+.timeline svg { width: 100%; height: 12px; border-radius: 3px; background: var(--panel); fill: var(--soft); }
+.timeline .total { text-align: right; white-space: nowrap; font-variant-numeric: tabular-nums; }
+.timeline .youngster { color: var(--gold); font-weight: 600; }
+.timeline .youngster svg { fill: var(--gold); }
 
 @media (max-aspect-ratio: 5/4), (max-width: 639px), (max-height: 480px) {
   h1 { font-size: 1.3rem; }

@@ -3,6 +3,7 @@ import ./game
 import ./gauges { Gauges }
 import ./guide { Guide }
 import ./ladder { Ladder }
+import ./report { Report }
 import ./stage { Stage }
 
 view Page() {
@@ -12,8 +13,12 @@ view Page() {
     on.keyup={controls.release(event)}
   >
     <header><h1>"The Warmest Seat"</h1></header>
-    <Gauges/>
+    if game.phase != :over { <Gauges/> }
     <Stage/>
-    if game.phase is :ready | :paused { <Guide/> } else { <Ladder/> }
+    match game.phase {
+      :ready | :paused => <Guide/>
+      :playing => <Ladder/>
+      :over => <Report/>
+    }
   </main>
 }

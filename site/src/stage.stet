@@ -4,6 +4,7 @@ import icons { Icon }
 import ./controls
 import ./game
 import ./paint/scene { Scene }
+import ./report { Legend }
 import ./rules/coach
 import ./rules/grid
 
@@ -11,7 +12,7 @@ pub view Stage() {
   <div class="stage">
     <canvas
       role="img"
-      aria-label="The spring"
+      aria-label={if game.phase == :over { "The heat map of the round" } else { "The spring" }}
       on.mount={await animate(element)}
       on.pointerdown={controls.point(event)}
       on.pointermove={controls.point(event)}
@@ -21,6 +22,7 @@ pub view Stage() {
     if game.phase == :playing {
       <p class="hint" role="status">{coach.hint(game.round).words()}</p>
     }
+    if game.phase == :over { <Legend/> }
     if game.phase is :ready | :paused {
       <button class="primary start" autofocus on.click={game.play()}>
         <Icon name={icons.play}/>
@@ -30,15 +32,23 @@ pub view Stage() {
   </div>
 }
 
+// The scene is set up afresh when any of these changes.
+data Setting { spring: Int, scale: F64, is_over: Bool }
+
+fn setting_of(canvas: HTMLCanvasElement) -> Setting {
+  Setting { spring: game.round.pool.number, scale: scale_of(canvas), is_over: game.phase == :over }
+}
+
 fn animate(canvas: HTMLCanvasElement) {
   pen = canvas.get_context("2d") else return
   is_still = Window.matches_media("(prefers-reduced-motion: reduce)")
   var last_frame = 0.0
   loop {
-    (number, scale) = (game.round.pool.number, scale_of(canvas))
-    var picture = Scene(pen, game.round.pool, scale)
-    while (game.round.pool.number, scale_of(canvas)) == (number, scale) {
-      paint(picture)
+    setting = setting_of(canvas)
+    var picture = Scene(pen, game.round.pool, setting.scale)
+    if setting.is_over { picture.paint_heat_map(game.round) }
+    while setting_of(canvas) == setting {
+      if not setting.is_over { paint(picture) }
       now = await Window.next_frame()
       if not is_still {
         picture.advance(game.round, min(now - last_frame, 100.0) / 1000.0)

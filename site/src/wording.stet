@@ -15,6 +15,7 @@ pub fn countdown(ticks: Int) -> Text {
 }
 
 pub fn temperature(level: Warmth) -> Text { "{warmth.degrees(level).to_fixed(1)} °C" }
+pub fn degrees(level: Warmth) -> Text { "{warmth.degrees(level).to_fixed(1)}°" }
 
 expect [0, 2, 45, 599].map(seconds) == ["0.0 s", "0.0 s", "1.5 s", "19.9 s"]
 expect [2700, 1801, 1770, 1, 0].map(countdown) == ["1:30", "1:01", "0:59", "0:01", "0:00"]

@@ -1,4 +1,4 @@
-// Paints a field of temperatures, with a faint line at each whole degree.
+// Paints a field of temperatures, with a faint line at each of the given levels.
 import browser
 import ../rules/grid { cell_count, columns, rows }
 import ../rules/warmth { Warmth }

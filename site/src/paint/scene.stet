@@ -6,6 +6,7 @@ import ../rules/round { Round }
 import ../rules/ticks { ticks_a_second }
 import ../rules/vector { Vector }
 import ../rules/warmth { Warmth }
+import ./chart
 import ./cues
 import ./fixtures
 import ./heat { HeatPainter }
@@ -69,6 +70,14 @@ fn Scene.paint_troop(self, round: Round, spare_seconds: F64) {
     labels.paint_name(@pen, it, place, @letter_size())
     if round.tick > ticks_a_second + 1 { cues.paint_surprise(@pen, it, place) }
   }
+}
+
+pub fn Scene.paint_heat_map(self, round: Round) {
+  heat_map = round.diary.heat_map()
+  @heat.paint(@pen, heat_map, chart.isotherms)
+  @pen.draw_image(@scenery, 0, 0, grid.width, grid.height)
+  chart.paint_path(@pen, round.diary.entries)
+  chart.paint_seats(@pen, round, heat_map, @letter_size())
 }
 
 pub fn Scene.paint_signs(self, round: Round) {

@@ -1,0 +1,31 @@
+import test_tabs { css, role, wait }
+import ./browsing { color_at, gauge, point_at, start }
+import ./paint/ramp
+import ./rules/grid
+import ./rules/round { Round }
+
+with test_tabs
+
+test "a round with nobody steering ends with the same times and heat map as the rules give" {
+  set_time_limit(5m)
+  var model = Round(1)
+  while not model.is_over() { model.advance(none) }
+  tab = start()
+  wait(91s)
+  expect tab.texts(css("h2")) == ["0.0 s in the best seat"]
+  expect tab.texts(css(".timeline .name")) == ["Kenta", "Hana", "Mame"]
+  expect tab.texts(css(".timeline .total")) == ["90.0 s", "0.0 s", "0.0 s"]
+  expect tab.is_visible(role(:img, "0 of 3 yuzu"))
+  expect tab.is_visible("A cold evening for Mame. The next yuzu takes 10 s.")
+
+  // The small vents come and go, so their mean differs from how they end.
+  for vent in model.pool.vents[1..] {
+    cell = grid.cell_at(vent.place)
+    expected = ramp.color_of(model.diary.heat_map()[cell.index()])
+    expect (Int(ramp.color_of(model.water.at(cell)).red) - expected.red).abs() > 40
+    expect (Int(color_at(tab, cell.center()).r) - expected.red).abs() < 20
+  }
+
+  tab.click("Try again")
+  expect gauge(tab, "clock") == "1:30" and tab.is_visible("Start paddling")
+}
