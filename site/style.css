@@ -69,6 +69,11 @@ button:not(.primary, .ghost):hover { background: rgb(255 255 255 / 0.17); }
 
 h1 { font-size: 1.75rem; font-weight: 600; }
 
+main > header { display: flex; flex-wrap: wrap; gap: 8px; align-items: center; justify-content: space-between; }
+.toolbar { display: flex; flex: 1 1 260px; gap: 2px; }
+.toolbar .spring { margin-right: auto; }
+.toolbar .spring small { color: var(--gold); }
+
 .stage { position: relative; }
 
 .stage > canvas {
@@ -150,6 +155,7 @@ h1 { font-size: 1.75rem; font-weight: 600; }
 .report h2 b { display: block; color: var(--gold); font: 600 3rem/1.1 var(--font-sans); }
 .report h3 { margin-top: 8px; font-size: 1.05rem; font-weight: 600; }
 .report .row > button { flex: 1; }
+.record { padding: 2px 10px; border-radius: 12px; background: var(--gold); color: #35202a; font-weight: 600; }
 .verdict { color: #d5d9ea; }
 
 .yuzu { display: inline-flex; gap: 0.35em; padding-top: 0.15em; font-size: 26px; }
@@ -164,6 +170,17 @@ h1 { font-size: 1.75rem; font-weight: 600; }
 .timeline .total { text-align: right; white-space: nowrap; font-variant-numeric: tabular-nums; }
 .timeline .youngster { color: var(--gold); font-weight: 600; }
 .timeline .youngster svg { fill: var(--gold); }
+
+.chooser { background: #1d2545; }
+.chooser header { display: flex; align-items: center; justify-content: space-between; }
+.chooser form { display: flex; flex-flow: row wrap; gap: 8px; align-items: end; }
+.chooser label { flex: 1 1 10em; }
+.chooser input { background: #10152a; }
+.tiles { display: grid; grid-template-columns: repeat(3, 1fr); gap: 8px; }
+.tiles button { display: grid; gap: 4px; justify-items: center; height: auto; padding: 9px 2px; }
+.tiles [aria-current="true"] { box-shadow: inset 0 0 0 2px var(--gold); }
+.tiles .yuzu { font-size: 14px; }
+.tiles small { color: var(--soft); font-weight: 400; }
 
 @media (max-aspect-ratio: 5/4), (max-width: 639px), (max-height: 480px) {
   h1 { font-size: 1.3rem; }

@@ -4,6 +4,7 @@ import ./gauges { Gauges }
 import ./guide { Guide }
 import ./ladder { Ladder }
 import ./report { Report }
+import ./springs { SpringButton }
 import ./stage { Stage }
 
 view Page() {
@@ -12,7 +13,10 @@ view Page() {
     on.keydown={if game.phase == :playing { controls.press(event) }}
     on.keyup={controls.release(event)}
   >
-    <header><h1>"The Warmest Seat"</h1></header>
+    <header>
+      <h1>"The Warmest Seat"</h1>
+      <div class="toolbar"><SpringButton/></div>
+    </header>
     if game.phase != :over { <Gauges/> }
     <Stage/>
     match game.phase {

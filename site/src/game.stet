@@ -1,7 +1,11 @@
 // The round that's being played, and its clock.
 import ./controls
+import ./rules/pool { SpringNumber, last_spring }
+import ./rules/records { Records }
 import ./rules/round { Round }
 import ./rules/ticks { tick_seconds }
+import router
+import storage
 
 // After a stall, the game catches up by no more than this.
 const longest_frame_seconds = 0.25
@@ -9,7 +13,13 @@ const longest_frame_seconds = 0.25
 pub type Phase = ready | playing | paused | over
 
 pub var phase = Phase.ready
-pub var round = Round(1)
+
+// Warming a spring up takes a moment, so the round is kept as it begins, for another try.
+var untouched = Round(spring_in_address())
+pub var round = @untouched
+
+pub live records = storage.slot("records", Records())
+pub var is_new_record = false
 
 // The time that has passed since the last tick.
 pub var spare_seconds = 0.0
@@ -24,8 +34,20 @@ pub fn pause() {
   if @phase == :playing { @phase = :paused }
 }
 
+fn spring_in_address() -> SpringNumber {
+  SpringNumber.of(router.query("spring")?.to_int() else 1) else 1
+}
+
+pub fn visit(number: SpringNumber) {
+  @untouched = Round(number)
+  router.replace("?spring={number}")
+  restart()
+}
+
+pub fn visit_next() { visit(@round.pool.number % last_spring + 1) }
+
 pub fn restart() {
-  @round = Round(@round.pool.number)
+  @round = @untouched
   @spare_seconds = 0.0
   @phase = :ready
 }
@@ -44,6 +66,13 @@ task keep_time {
     }
   }
 
+  finish()
+}
+
+fn finish() {
+  (number, score) = (@round.pool.number, @round.score())
+  @is_new_record = score > (@records.value.best(number) else 0)
+  @records.change(it => it.add(number, score))
   @phase = :over
 }
 

@@ -14,13 +14,19 @@ pub view Report() {
     <h2 id="outcome" tabindex="-1" autofocus>
       <b>{wording.seconds(@score)}</b>" in the best seat"
     </h2>
-    <Yuzu count={award.yuzu_for(@score)}/>
+    <div class="row">
+      <Yuzu count={award.yuzu_for(@score)}/>
+      if game.is_new_record { <span class="record">"Your best here yet"</span> }
+    </div>
     <p class="verdict">
       {verdict(@score)}
       if award.next_goal(@score) is some(goal) { " The next yuzu takes {goal} s." }
     </p>
     <div class="row">
       <button on.click={game.restart()}><Icon name={icons.rotate_ccw}/>"Try again"</button>
+      <button class="primary" on.click={game.visit_next()}>
+        "Next spring"<Icon name={icons.arrow_right}/>
+      </button>
     </div>
     <Timeline/>
   </section>

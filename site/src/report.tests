@@ -2,6 +2,7 @@ import test_tabs { css, role, wait }
 import ./browsing { color_at, gauge, point_at, start }
 import ./paint/ramp
 import ./rules/grid
+import ./rules/pool { Pool }
 import ./rules/round { Round }
 
 with test_tabs
@@ -26,6 +27,38 @@ test "a round with nobody steering ends with the same times and heat map as the 
     expect (Int(color_at(tab, cell.center()).r) - expected.red).abs() < 20
   }
 
+  expect not tab.is_visible("Your best here yet")
   tab.click("Try again")
   expect gauge(tab, "clock") == "1:30" and tab.is_visible("Start paddling")
+}
+
+fn tenths(seconds: Str) -> Int {
+  seconds.replace(".", "").strip_suffix(" s")?.to_int() else panic("{seconds} isn't a time")
+}
+
+test "her time in the seat is counted, drawn on the timeline, and kept as a record" {
+  set_time_limit(5m)
+  tab = start()
+  browsing.lure(tab, Pool(1))
+  point_at(tab, Pool(1).seats[0])
+  wait(4s)
+  early = tenths(gauge(tab, "score"))
+  wait(2s)
+  expect early > 0 and tenths(gauge(tab, "score")) == early + 20
+  wait(80s)
+
+  total = tab.texts(css(".youngster .total"))[0]
+  expect tab.texts(css("h2")) == ["{total} in the best seat"] and tenths(total) >= early + 20
+  var drawn_ticks = 0
+  for i in 1..=tab.count(css(".youngster rect")) {
+    drawn_ticks += tab.attribute(css(".youngster rect:nth-of-type({i})"), "width")?.to_int() else 0
+  }
+
+  expect drawn_ticks / 3 == tenths(total)
+  expect tab.is_visible("Your best here yet")
+
+  tab.click("Next spring")
+  expect tab.texts(css(".spring")) == ["Spring 2"] and gauge(tab, "score") == "0.0 s"
+  tab.visit("/?spring=1")
+  expect tab.texts(css(".spring small")) == ["best {total}"]
 }

@@ -93,7 +93,7 @@ fn upstream_of(shore: Shore, seat_angle: F64, turning: F64) -> Vector {
 }
 
 // The first springs are the quietest.
-table elder_count(number: SpringNumber) -> Size {
+pub table elder_count(number: SpringNumber) -> Size {
   1     => 2
   2..=3 => 3
   4..=6 => 4

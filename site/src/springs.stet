@@ -1,0 +1,77 @@
+// Choosing a spring.
+import icons { Icon }
+import widgets/dialog
+import ./game
+import ./report { Yuzu }
+import ./rules/award
+import ./rules/pool { SpringNumber, last_spring }
+import ./wording
+
+const listed_springs = 12
+
+pub view SpringButton() {
+  var is_open = false
+  live number = game.round.pool.number
+
+  <button
+    class="spring"
+    aria-label="Spring {@number}: choose another"
+    on.click={
+      game.pause()
+      @is_open = true
+    }
+  >
+    "Spring {@number}"
+    if game.records.value.best(@number) is some(best) {
+      <small>"best {wording.seconds(best)}"</small>
+    }
+    <Icon name={icons.chevron_down}/>
+  </button>
+  if @is_open { <Chooser on.close={@is_open = false}/> }
+}
+
+view Chooser(on.close) {
+  var typed: SpringNumber? = none
+
+  fn visit(number: SpringNumber) {
+    game.visit(number)
+    on.close()
+  }
+
+  <dialog.Dialog class="chooser" aria-label="Choose a spring" on.close={on.close()}>
+    <header>
+      <h2>"Choose a spring"</h2>
+      <button class="ghost icon" aria-label="Close" on.click={on.close()}>
+        <Icon name={icons.x}/>
+      </button>
+    </header>
+    <div class="tiles">
+      for number in 1..=listed_springs {
+        <Tile number={number} on.choose={visit(number)}/>
+      }
+    </div>
+    <form on.submit={if @typed is some(number) { visit(number) }}>
+      <label>
+        "Or any number up to {last_spring}" <input inputmode="numeric" value={edit @typed}/>
+      </label>
+      <button disabled={@typed is none}>"Go"</button>
+      <button type="button" on.click={visit(1 + Random.below(last_spring))}>"Surprise me"</button>
+    </form>
+    <p class="keys">
+      "A number always gives the same spring, so send a friend the page's address."
+    </p>
+  </dialog.Dialog>
+}
+
+view Tile(number: SpringNumber, on.choose) {
+  live best = game.records.value.best(number)
+
+  <button aria-current={number == game.round.pool.number} on.click={on.choose()}>
+    <b>"Spring {number}"</b>
+    <Yuzu count={award.yuzu_for(@best else 0)}/>
+    <small>
+      "{pool.elder_count(number)} elders"
+      if @best is some(score) { ", {wording.seconds(score)}" }
+    </small>
+  </button>
+}

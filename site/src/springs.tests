@@ -1,0 +1,54 @@
+import test_tabs { css, role, wait }
+import ./browsing { gauge, open, start }
+
+with test_tabs
+
+test "the address picks the spring, and a number that isn't one gives the first" {
+  set_time_limit(120s)
+  (query, name) = each(("42", "Spring 42"), ("0", "Spring 1"), ("soup", "Spring 1"))
+  expect open("/?spring={query}").texts(css(".spring")) == [name]
+}
+
+test "opening the chooser pauses the round, and choosing a spring begins a new one" {
+  set_time_limit(120s)
+  tab = start()
+  wait(1500ms)
+  tab.click(css(".spring"))
+  wait(2s)
+  tab.press("escape")
+  expect gauge(tab, "clock") == "1:29" and tab.is_visible("Carry on")
+
+  tab.click(css(".spring"))
+  tab.click(css(".tiles button:nth-child(8)"))
+  expect tab.address() == "/?spring=8" and gauge(tab, "clock") == "1:30"
+  tab.click("Start paddling")
+  expect tab.texts(css(".ladder .rank")) == ["7", "6", "5", "4", "3", "2", "1"]
+}
+
+test "a typed number has to be that of a spring" {
+  set_time_limit(120s)
+  tab = open("/")
+  tab.click(css(".spring"))
+  for wrong in ["", "0", "10000", "two"] {
+    tab.type(css("input"), wrong)
+    expect tab.is_disabled("Go")
+  }
+
+  tab.type(css("input"), "9999")
+  tab.press("enter")
+  expect tab.texts(css(".spring")) == ["Spring 9999"] and tab.count(css("dialog")) == 0
+}
+
+test "saved records show on their own springs, and damaged ones are ignored" {
+  set_time_limit(120s)
+  tab = open("/")
+  tab.store(:local, "records", `{"best_scores":[[2,915],[3,299]]}`)
+  tab.click(css(".spring"))
+  expect tab.texts(css(".tiles small"))[..4]
+    == ["2 elders", "3 elders, 30.5 s", "3 elders, 9.9 s", "4 elders"]
+  expect tab.count(css(".tiles :nth-child(2) .earned")) == 2 and tab.count(css(".earned")) == 2
+
+  tab.store(:local, "records", `{"best_scores":[[1,-5]]}`)
+  tab.reload()
+  expect tab.texts(css(".spring")) == ["Spring 1"]
+}
