@@ -135,6 +135,12 @@ main > header { display: flex; flex-wrap: wrap; gap: 8px; align-items: center; j
 .guide b, .guide li::marker { color: var(--gold); font-weight: 600; }
 .keys { color: var(--soft); font-size: 0.85rem; }
 
+.shortcut-list { display: flex; gap: 16px; margin-top: 8px; }
+
+@media (hover: none) {
+  .guide .keys { display: none; }
+}
+
 .ladder { display: grid; gap: 2px; margin: 0 -6px; padding: 0; list-style: none; }
 .ladder li { display: flex; gap: 10px; align-items: center; margin: 0; padding: 3px 8px; border-radius: 9px; }
 .ladder .rank { color: var(--soft); font-weight: 600; }

@@ -4,18 +4,21 @@ import ./gauges { Gauges }
 import ./guide { Guide }
 import ./ladder { Ladder }
 import ./report { Report }
-import ./springs { SpringButton }
 import ./stage { Stage }
+import ./toolbar { Toolbar }
 
 view Page() {
   <main
     class="dark {game.phase.name}-phase"
-    on.keydown={if game.phase == :playing { controls.press(event) }}
+    on.keydown={
+      toolbar.press(event)
+      if game.phase == :playing { controls.press(event) }
+    }
     on.keyup={controls.release(event)}
   >
     <header>
       <h1>"The Warmest Seat"</h1>
-      <div class="toolbar"><SpringButton/></div>
+      <Toolbar/>
     </header>
     if game.phase != :over { <Gauges/> }
     <Stage/>

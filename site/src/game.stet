@@ -1,11 +1,11 @@
 // The round that's being played, and its clock.
+import router
+import storage
 import ./controls
 import ./rules/pool { SpringNumber, last_spring }
 import ./rules/records { Records }
 import ./rules/round { Round }
 import ./rules/ticks { tick_seconds }
-import router
-import storage
 
 // After a stall, the game catches up by no more than this.
 const longest_frame_seconds = 0.25

@@ -1,6 +1,8 @@
 // How to play.
+import widgets/shortcuts
 import ./ladder { Portrait }
 import ./rules/cast
+import ./toolbar
 
 pub view Guide() {
   <section class="panel guide">
@@ -22,5 +24,10 @@ pub view Guide() {
       </li>
     </ol>
     <p class="keys">"The arrow keys or WASD steer too, and Shift dashes."</p>
+    <p class="keys shortcut-list">
+      for command in toolbar.commands key command.id {
+        <span><shortcuts.KeyCaps keys={command.keys}/>" {command.label}"</span>
+      }
+    </p>
   </section>
 }

@@ -1,0 +1,61 @@
+// The buttons beside the title, and the keys that do the same.
+import icons { Icon }
+import widgets/shortcuts
+import ./game
+import ./sound
+import ./springs { SpringButton }
+
+pub type Command = pause | restart | mute
+
+pub const commands = [
+  shortcuts.Command { id: Command.pause, label: "Pause", keys: "p" },
+  shortcuts.Command { id: Command.restart, label: "Start over", keys: "r" },
+  shortcuts.Command { id: Command.mute, label: "Mute", keys: "m" },
+]
+
+var listener = shortcuts.Listener()
+
+pub fn press(event: KeyEvent) {
+  if event.repeat { return }
+  command = @listener.press(event, commands) else return
+  match command {
+    :pause => toggle_pause()
+    :restart => game.restart()
+    :mute => sound.toggle()
+  }
+}
+
+fn toggle_pause() {
+  if game.phase == :paused { game.play() } else { game.pause() }
+}
+
+pub view Toolbar() {
+  <div class="toolbar">
+    <SpringButton/>
+    <button
+      class="ghost icon"
+      aria-label="Pause"
+      aria-pressed={game.phase == :paused}
+      disabled={game.phase is :ready | :over}
+      on.click={toggle_pause()}
+    >
+      <Icon name={icons.pause}/>
+    </button>
+    <button
+      class="ghost icon"
+      aria-label="Start over"
+      disabled={game.phase == :ready}
+      on.click={game.restart()}
+    >
+      <Icon name={icons.rotate_ccw}/>
+    </button>
+    <button
+      class="ghost icon"
+      aria-label="Mute"
+      aria-pressed={sound.is_muted.value}
+      on.click={sound.toggle()}
+    >
+      <Icon name={if sound.is_muted.value { icons.volume_x } else { icons.volume_2 }}/>
+    </button>
+  </div>
+}

@@ -1,0 +1,45 @@
+import test_tabs { wait }
+import ./browsing { gauge, open, point_at, shows_youngster_at, start }
+import ./rules/shore { middle }
+import ./rules/vector { Vector }
+
+with test_tabs
+
+test "P and the button both pause and resume, but neither starts a round" {
+  set_time_limit(120s)
+  tab = open("/")
+  tab.press("p")
+  expect tab.is_visible("Start paddling") and tab.is_disabled("Pause")
+  tab.click("Start paddling")
+  wait(1500ms)
+  tab.press("p")
+  wait(2s)
+  expect gauge(tab, "clock") == "1:29" and tab.is_visible("Carry on")
+  tab.click("Pause")
+  wait(1200ms)
+  expect gauge(tab, "clock") == "1:28" and not tab.is_visible("Carry on")
+}
+
+test "starting over puts everything back, and forgets a key that was held" {
+  set_time_limit(120s)
+  tab = start()
+  tab.key_down("right")
+  wait(2s)
+  expect not shows_youngster_at(tab, middle)
+  tab.press("r")
+  wait(400ms)
+  expect gauge(tab, "clock") == "1:30" and shows_youngster_at(tab, middle)
+  tab.click("Start paddling")
+  wait(1500ms)
+  expect gauge(tab, "clock") == "1:29"
+  expect not shows_youngster_at(tab, middle + Vector { x: 95.0 })
+}
+
+test "muting lasts through a reload" {
+  set_time_limit(120s)
+  tab = open("/")
+  expect tab.attribute("Mute", "aria-pressed") == "false"
+  tab.press("m")
+  tab.reload()
+  expect tab.attribute("Mute", "aria-pressed") == "true"
+}
