@@ -24,6 +24,7 @@ pub type Currents {
   distance_since_eddy: F64 = 0.0,
   side: F64 = 1.0,
 }
+  claim @stream.size == cell_count
 
 pub fn Currents.new(pool: Pool) -> Currents {
   extents = List.filled_by(cell_count, index => pool.shore.extent(grid.nth_cell(index).center()))

@@ -2,6 +2,7 @@
 import ./cast
 import ./currents { Currents }
 import ./diary { Diary, Entry }
+import ./feeling
 import ./grid
 import ./pool { Pool, SpringNumber }
 import ./shore
@@ -68,11 +69,19 @@ pub fn Round.is_over(self) -> Bool { @tick >= round_ticks }
 
 // `aim` is where the player is leading the youngster, if anywhere.
 pub fn Round.advance(edit self, aim: Vector?) {
+  claim if old @is_over() { identical(self, old self) }
+
+  // She scores one for each tick that she ends in the best seat, and for no other.
+  claim if not old @is_over() {
+    @score() == old @score() + (if @youngster().seat == @best_seat { 1 } else { 0 })
+  }
+
   if @is_over() { return }
 
   // The elders move first, so that each junior makes way for where her seniors now are.
   for who in reverse 1..@troop.monkeys.size {
-    @troop.make(who, swimming.elder_move(@troop, who, @pool, @water, @current_under(who)))
+    wish = feeling.wish(@troop, who, @pool, @water)
+    @troop.make(who, swimming.elder_move(@troop.monkeys[who], wish, @pool, @current_under(who)))
   }
 
   @paddle(aim)
@@ -85,7 +94,13 @@ fn Round.current_under(self, who: Int) -> Vector {
   @currents.velocity(grid.cell_at(@troop.monkeys[who].position))
 }
 
+// This is all that the player can do.
 fn Round.paddle(edit self, aim: Vector?) {
+  claim water.adds_no_heat(old @water, @water)
+  claim every who in 1..old @troop.monkeys.size {
+    identical(@troop.monkeys[who], old @troop.monkeys[who])
+  }
+
   last_velocity = @youngster().velocity
   @troop.make(0, swimming.youngster_move(@troop, aim, @pool, @water, @current_under(0)))
   youngster = @youngster()

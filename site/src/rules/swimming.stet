@@ -1,5 +1,5 @@
 // Turns what a monkey wants into her next move.
-import ./feeling
+import ./feeling { Spot }
 import ./pool { Pool, swimming_extent }
 import ./ticks { tick_seconds }
 import ./troop { Monkey, Move, Troop }
@@ -16,10 +16,9 @@ const drifting_speed = 24.0
 // Up to this speed she glides, and keeps the heat in her wake.
 pub const gliding_speed = 110.0
 
-// `current` is the velocity of the water that she's in.
-pub fn elder_move(troop: Troop, who: Int, pool: Pool, water: Water, current: Vector) -> Move {
-  elder = troop.monkeys[who]
-  spot = feeling.wish(troop, who, pool, water) else return swim(elder, current, pool)
+// An elder with no wish goes with the `current`, which is the velocity of the water that she's in.
+pub fn elder_move(elder: Monkey, wish: Spot?, pool: Pool, current: Vector) -> Move {
+  spot = wish else return swim(elder, current, pool)
   if spot.seat is some(seat) and elder.position.distance_to(spot.place) <= seat_radius {
     return :sit(seat, spot.place)
   }

@@ -68,6 +68,12 @@ pub spec fn respects_rank(before: Troop, after: Troop, mover: Int) -> Bool {
 pub fn Troop.make(edit self, who: Int, move: Move) {
   require 0 <= who < @monkeys.size
   claim respects_rank(old self, self, who)
+
+  // Whatever a junior does, no senior is moved or loses her seat.
+  claim every i, was in old @monkeys {
+    if was.rank > old @monkeys[who].rank { identical(@monkeys[i], was) }
+  }
+
   claim if move is :swim(_, _) { @monkeys[who].seat is none }
   claim if move is :sit(seat, _) {
     is_seniors = any other in old @monkeys {
