@@ -40,6 +40,8 @@ main {
     padding: 16px;
   }
 
+  main .start { position: absolute; top: 60%; left: 50%; translate: -50% 0; width: auto; }
+  main .start.high { top: auto; bottom: 58%; }
   main > .report { grid-row: 2 / 4; }
 
   main .hint, main .legend {
@@ -88,11 +90,9 @@ main > header { display: flex; flex-wrap: wrap; gap: 8px; align-items: center; j
 .playing-phase .stage > canvas { touch-action: none; cursor: crosshair; }
 
 .start {
-  position: absolute;
-  top: 61%;
-  left: 50%;
-  translate: -50% 0;
+  width: 100%;
   height: 46px;
+  margin-top: 10px;
   padding-inline: 22px;
   border-radius: 23px;
   font-size: 1.05rem;
@@ -127,7 +127,7 @@ main > header { display: flex; flex-wrap: wrap; gap: 8px; align-items: center; j
 
 .panel { align-self: start; padding: 14px; border-radius: var(--radius); background: var(--panel); }
 .panel h2 { margin-bottom: 8px; font-size: 1.15rem; font-weight: 600; }
-.portrait { flex: none; width: 38px; height: 38px; }
+.portrait { flex: none; width: 34px; height: 34px; }
 
 .story { display: flex; gap: 12px; align-items: center; font: italic 1.08rem/1.35 var(--font-heading); }
 .story .portrait { width: 60px; height: 60px; }
@@ -142,7 +142,7 @@ main > header { display: flex; flex-wrap: wrap; gap: 8px; align-items: center; j
 }
 
 .ladder { display: grid; gap: 2px; margin: 0 -6px; padding: 0; list-style: none; }
-.ladder li { display: flex; gap: 10px; align-items: center; margin: 0; padding: 3px 8px; border-radius: 9px; }
+.ladder li { display: flex; gap: 10px; align-items: center; margin: 0; padding: 2px 8px; border-radius: 9px; }
 .ladder .rank { color: var(--soft); font-weight: 600; }
 .ladder .name { flex: 1; font-weight: 600; line-height: 1.2; }
 .ladder small { display: block; color: var(--soft); font-weight: 400; }
@@ -180,6 +180,7 @@ main > header { display: flex; flex-wrap: wrap; gap: 8px; align-items: center; j
 .chooser { background: #1d2545; }
 .chooser header { display: flex; align-items: center; justify-content: space-between; }
 .chooser form { display: flex; flex-flow: row wrap; gap: 8px; align-items: end; }
+.chooser form button { align-self: end; }
 .chooser label { flex: 1 1 10em; }
 .chooser input { background: #10152a; }
 .tiles { display: grid; grid-template-columns: repeat(3, 1fr); gap: 8px; }
@@ -187,6 +188,10 @@ main > header { display: flex; flex-wrap: wrap; gap: 8px; align-items: center; j
 .tiles [aria-current="true"] { box-shadow: inset 0 0 0 2px var(--gold); }
 .tiles .yuzu { font-size: 14px; }
 .tiles small { color: var(--soft); font-weight: 400; }
+
+@media (max-height: 480px) {
+  main .hint, main .legend { top: 3px; padding: 2px 12px; font-size: 0.78rem; }
+}
 
 @media (max-aspect-ratio: 5/4), (max-width: 639px), (max-height: 480px) {
   h1 { font-size: 1.3rem; }

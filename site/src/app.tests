@@ -11,6 +11,7 @@ import ./rules/vector { Vector }
 with test_tabs
 
 test "the water is painted in the color of its warmth" {
+  set_time_limit(120s)
   tab = open("/")
   model = Round(1)
   for place in [middle + Vector { x: 90.0 }, model.pool.vents[0].place + Vector { y: 45.0 }] {
@@ -21,6 +22,7 @@ test "the water is painted in the color of its warmth" {
 }
 
 test "each monkey is painted where she is" {
+  set_time_limit(120s)
   tab = open("/")
   for it in Round(1).troop.monkeys {
     seen = color_at(tab, it.position - Vector { y: 0.3 * it.character.size })
@@ -29,6 +31,7 @@ test "each monkey is painted where she is" {
 }
 
 test "the clock waits for the start, and stops while the tab is hidden" {
+  set_time_limit(120s)
   tab = open("/")
   wait(2s)
   expect gauge(tab, "clock") == "1:30"
@@ -46,6 +49,7 @@ test "the clock waits for the start, and stops while the tab is hidden" {
 }
 
 test "she swims to the pointer, and splashes only while it's far ahead" {
+  set_time_limit(120s)
   tab = start()
   goal = middle + Vector { x: 230.0, y: -20.0 }
   expect not shows_youngster_at(tab, goal)
@@ -57,6 +61,7 @@ test "she swims to the pointer, and splashes only while it's far ahead" {
 }
 
 test "a key glides, Shift dashes, and a key that's let go with Shift held doesn't stick" {
+  set_time_limit(120s)
   tab = start()
   tab.key_down("d")
   wait(1s)
@@ -72,6 +77,7 @@ test "a key glides, Shift dashes, and a key that's let go with Shift held doesn'
 }
 
 test "on a phone the page fits, and a tap sends her to that place" {
+  set_time_limit(120s)
   tab = open_blank_tab()
   tab.add_touch_screen()
   tab.resize(390, 760)
@@ -104,4 +110,22 @@ test "a glide from the vent leaves a hot ribbon, and frees the best seat for her
   wait(4s)
   expect shows_youngster_at(tab, Pool(1).seats[0]) and tab.count(css(".counting")) == 1
   expect tab.texts(css(".doing"))[2] == "best seat" and tab.has_text(css(".holder"), "Mame")
+}
+
+test "a mouse that leaves the pool stops leading her" {
+  set_time_limit(120s)
+  tab = start()
+  goal = middle + Vector { x: 230.0, y: -20.0 }
+  point_at(tab, goal)
+  wait(400ms)
+  tab.hover(css("h1"))
+  wait(4s)
+  expect not shows_youngster_at(tab, goal) and tab.is_visible("Her wake")
+}
+
+test "random clicks and keys never break the page" {
+  set_time_limit(5m)
+  tab = start()
+  tab.run_random_steps(25)
+  expect tab.is_visible("The Warmest Seat")
 }

@@ -9,8 +9,12 @@ with test_tabs
 
 test "a round with nobody steering ends with the same times and heat map as the rules give" {
   set_time_limit(5m)
-  var model = Round(1)
-  while not model.is_over() { model.advance(none) }
+  var model = Round(1), seat_total = 0
+  while not model.is_over() {
+    model.advance(none)
+    seat_total += model.water.at(grid.cell_at(model.pool.seats[0]))
+  }
+
   tab = start()
   wait(91s)
   expect tab.texts(css("h2")) == ["0.0 s in the best seat"]
@@ -18,6 +22,9 @@ test "a round with nobody steering ends with the same times and heat map as the 
   expect tab.texts(css(".timeline .total")) == ["90.0 s", "0.0 s", "0.0 s"]
   expect tab.is_visible(role(:img, "0 of 3 yuzu"))
   expect tab.is_visible("A cold evening for Mame. The next yuzu takes 10 s.")
+
+  mean = (34.0 + F64(seat_total) / 2700.0 / 10_000.0).to_fixed(1)
+  expect tab.is_visible(role(:img, "A heat map of the round. The best seat averaged {mean} °C."))
 
   // The small vents come and go, so their mean differs from how they end.
   for vent in model.pool.vents[1..] {

@@ -52,13 +52,15 @@ view Chooser(on.close) {
     </div>
     <form on.submit={if @typed is some(number) { visit(number) }}>
       <label>
-        "Or any number up to {last_spring}" <input inputmode="numeric" value={edit @typed}/>
+        "Or any, 1 to {last_spring}" <input inputmode="numeric" value={edit @typed}/>
       </label>
       <button disabled={@typed is none}>"Go"</button>
       <button type="button" on.click={visit(1 + Random.below(last_spring))}>"Surprise me"</button>
     </form>
     <p class="keys">
-      "A number always gives the same spring, so send a friend the page's address."
+      "Earn a yuzu each for {award.seconds_needed[0]}, {award.seconds_needed[1]} and "
+      "{award.seconds_needed[2]} seconds in the best seat. "
+      "A number always gives the same spring, so you can send a friend the page's address."
     </p>
   </dialog.Dialog>
 }

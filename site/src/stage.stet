@@ -1,6 +1,8 @@
 // The canvas, and what lies over it.
 import browser
 import icons { Icon }
+import ./rules/shore
+import ./wording
 import ./controls
 import ./game
 import ./paint/scene { Scene }
@@ -12,7 +14,7 @@ pub view Stage() {
   <div class="stage">
     <canvas
       role="img"
-      aria-label={if game.phase == :over { "The heat map of the round" } else { "The spring" }}
+      aria-label={description()}
       on.mount={await animate(element)}
       on.pointerdown={controls.point(event)}
       on.pointermove={controls.point(event)}
@@ -24,12 +26,21 @@ pub view Stage() {
     }
     if game.phase == :over { <Legend/> }
     if game.phase is :ready | :paused {
-      <button class="primary start" autofocus on.click={game.play()}>
+      <button class="primary start" class.high={has_signs_below()} autofocus on.click={game.play()}>
         <Icon name={icons.play}/>
         if game.phase == :ready { "Start paddling" } else { "Carry on" }
       </button>
     }
   </div>
+}
+
+// The button keeps to the half of the pool that the signs aren't in.
+fn has_signs_below() -> Bool { game.round.pool.vents[0].place.y > shore.middle.y }
+
+fn description() -> Text {
+  if game.phase != :over { return "The spring" }
+  mean = game.round.mean_warmth(game.round.best_seat)
+  "A heat map of the round. The best seat averaged {wording.temperature(mean)}."
 }
 
 // The scene is set up afresh when any of these changes.

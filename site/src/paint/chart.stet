@@ -1,7 +1,6 @@
 // The marks on the heat map at the end of a round.
 import browser
 import ../rules/diary { Entry }
-import ../rules/grid
 import ../rules/round { Round }
 import ../rules/warmth { Warmth }
 import ../wording
@@ -33,9 +32,9 @@ fn trace_strokes(pen: Pen, entries: [Entry], is_gliding: Bool) {
 }
 
 // Each seat is marked with its mean temperature.
-pub fn paint_seats(pen: Pen, round: Round, heat_map: [Warmth], size: F64) {
+pub fn paint_seats(pen: Pen, round: Round, size: F64) {
   for seat, place in round.pool.seats {
-    words = wording.degrees(heat_map[grid.cell_at(place).index()])
+    words = wording.degrees(round.mean_warmth(seat))
     if seat == round.best_seat { ring(pen, place, 2.0 * size + 6.0, gold, 3.0) }
     labels.paint_tag(pen, place, words, size, is_gold: seat == round.best_seat)
   }

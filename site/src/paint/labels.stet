@@ -35,15 +35,18 @@ pub fn paint_name(pen: Pen, monkey: Monkey, place: Vector, size: F64) {
 // Points out the three things that a new player has to find.
 pub fn paint_signs(pen: Pen, round: Round, size: F64) {
   (seat, vent) = (round.pool.seats[round.best_seat], round.pool.vents[0].place)
-  apart = (seat - vent).with_length(1.6 * size)
-  paint_sign(pen, seat, 44.0, inward(seat, size) + apart, "The best seat", size)
-  paint_sign(pen, vent, 16.0, inward(vent, size) - apart, "The great vent", size)
+
+  // Tags are wider than they're tall, so they need more room when they're side by side.
+  along = (seat - vent).with_length(size)
+  apart = Vector { x: 2.7 * along.x, y: 1.2 * along.y }
+  paint_sign(pen, seat, 44.0, inward(seat, size) + apart, "Best seat", size)
+  paint_sign(pen, vent, 16.0, inward(vent, size) - apart, "Great vent", size)
   paint_tag(pen, round.youngster().position + Vector { y: 26.0 + size }, "You", size, is_gold: true)
 }
 
 fn inward(place: Vector, size: F64) -> Vector {
   way = (shore.middle - place).with_length(1.0)
-  place + Vector { x: way.x * (70.0 + 4.0 * size), y: way.y * (75.0 + size) }
+  place + Vector { x: way.x * (65.0 + 3.0 * size), y: way.y * (60.0 + 2.0 * size) }
 }
 
 // A tag with a line, which stops `gap` short of the thing that it points to.

@@ -73,11 +73,10 @@ fn Scene.paint_troop(self, round: Round, spare_seconds: F64) {
 }
 
 pub fn Scene.paint_heat_map(self, round: Round) {
-  heat_map = round.diary.heat_map()
-  @heat.paint(@pen, heat_map, chart.isotherms)
+  @heat.paint(@pen, round.diary.heat_map(), chart.isotherms)
   @pen.draw_image(@scenery, 0, 0, grid.width, grid.height)
   chart.paint_path(@pen, round.diary.entries)
-  chart.paint_seats(@pen, round, heat_map, @letter_size())
+  chart.paint_seats(@pen, round, @letter_size())
 }
 
 pub fn Scene.paint_signs(self, round: Round) {

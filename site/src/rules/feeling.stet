@@ -1,5 +1,4 @@
-// How a monkey decides where to go. She feels the water within her reach, and knows of nothing
-// else.
+// How a monkey decides where to go, from the water that she can feel.
 import ./grid { Cell }
 import ./pool { Pool }
 import ./ticks { ticks_a_second }
@@ -10,6 +9,9 @@ import ./water { Water }
 
 // A smaller difference than this isn't worth moving for.
 const noticeable = 400
+
+// A seat's comfort is worth no more warmth than this, so that a fresh ribbon can beat it.
+const greatest_comfort = 13_000
 
 // Nobody cares to sit in a vent's bubbles.
 const bubbles_radius = 70.0
@@ -126,12 +128,12 @@ fn appeal(monkey: Monkey, felt: Felt) -> Int {
 
   // One who has only just got up isn't ready to sit down again.
   is_curious = monkey.seat is none and monkey.ticks < 4 * ticks_a_second
-  comfort = if is_curious { 0 } else { min(felt.warmth / 4, 13_000) }
+  comfort = if is_curious { 0 } else { min(felt.warmth / 4, greatest_comfort) }
   relief = if is_restful(monkey, felt.spot) { weariness(monkey) + felt.warmth / 8 } else { 0 }
   max(felt.warmth + comfort, relief)
 }
 
-// It builds up while she swims, and wears off while she sits.
+// How warm any seat feels to her. It builds up while she swims, and wears off while she sits.
 fn weariness(monkey: Monkey) -> Int {
   seconds = min(monkey.ticks / ticks_a_second, 18)
   if monkey.seat is none { (seconds - 3) * 4000 } else { 72_000 - seconds * 7000 }

@@ -64,8 +64,7 @@ pub fn Pool.new(number: SpringNumber) -> Pool {
   }
 }
 
-// The seats are spaced by distance along the shore, since equal angles would crowd its narrow
-// sides.
+// Seats are spaced by distance along the shore, since equal angles would bunch them up.
 fn seat_angles(shore: Shore, edit rng: Rng) -> List<F64> {
   first = tau * rng.float()
   angles = List.filled_by(361, degrees => first + F64(degrees).to_radians())

@@ -10,6 +10,7 @@ import ./swimming
 import ./ticks { tick_seconds, ticks_a_second }
 import ./troop { Monkey, Troop }
 import ./vector { Vector }
+import ./warmth { Warmth }
 import ./water { Water }
 
 pub const round_seconds = 90
@@ -65,6 +66,11 @@ pub fn Round.youngster(self) -> Monkey { @troop.monkeys[0] }
 pub fn Round.holder(self) -> Int? { @troop.sitter(@best_seat) }
 pub fn Round.is_gliding(self) -> Bool { @churn < 0.08 }
 pub fn Round.score(self) -> Size { @diary.ticks_in_best_seat(0) }
+
+pub fn Round.mean_warmth(self, seat: Int) -> Warmth {
+  @diary.heat_map()[grid.cell_at(@pool.seats[seat]).index()]
+}
+
 pub fn Round.is_over(self) -> Bool { @tick >= round_ticks }
 
 // `aim` is where the player is leading the youngster, if anywhere.

@@ -3,6 +3,7 @@ import ./players { dash_to_best_seat, hold, lure }
 fn top_elder(round: Round) -> Int { round.troop.monkeys.size - 1 }
 
 test "the best seat is the one by the great vent, and the top elder starts in it" {
+  set_time_limit(120s)
   round = Round(each(1, 2, 3, 4, 5, 6, 7, 8, 500, 9999))
   expect round.best_seat == 0 and round.holder() == top_elder(round)
   expect round.youngster().rank == 1 and round.youngster().seat is none
@@ -10,6 +11,7 @@ test "the best seat is the one by the great vent, and the top elder starts in it
 }
 
 test "left in peace, the top elder keeps the best seat" {
+  set_time_limit(120s)
   var round = Round(each(1, 6, 8))
   for _ in 0..20 * ticks_a_second {
     round.advance(shore.middle)
