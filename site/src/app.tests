@@ -105,6 +105,10 @@ test "a glide from the vent leaves a hot ribbon, and frees the best seat for her
   browsing.lure(tab, Pool(1))
   expect tab.is_visible("The best seat is free. Dash for it, and stop there!")
   expect "40.0 °C" < gauge(tab, "wake") < "44.0 °C"
+  degrees = gauge(tab, "wake").strip_suffix(" °C")?.to_float() else 0.0
+  (scale, mark) =
+    (tab.bounding_box(css(".thermometer")), tab.bounding_box(css(".thermometer span")))
+  expect (34.0 + 10.0 * (mark.x + mark.width / 2.0 - scale.x) / scale.width).is_near(degrees, 0.2)
   expect gauge(tab, "score") == "0.0 s"
   point_at(tab, Pool(1).seats[0])
   wait(4s)
@@ -128,4 +132,19 @@ test "random clicks and keys never break the page" {
   tab = start()
   tab.run_random_steps(25)
   expect tab.is_visible("The Warmest Seat")
+}
+
+test "each key sends her its own way" {
+  set_time_limit(5m)
+  tab = open("/")
+  ways = [("up", 0.0, -1.0), ("s", 0.0, 1.0), ("left", -1.0, 0.0), ("right", 1.0, 0.0)]
+  for (key, x, y) in ways {
+    tab.click("Start paddling")
+    tab.key_down(key)
+    wait(1400ms)
+    tab.key_up(key)
+    distances = [70.0, 80.0, 90.0, 100.0, 110.0]
+    expect distances.any(distance => shows_youngster_at(tab, middle + Vector { x, y } * distance))
+    tab.press("r")
+  }
 }

@@ -34,6 +34,9 @@ test "a round with nobody steering ends with the same times and heat map as the 
     expect (Int(color_at(tab, cell.center()).r) - expected.red).abs() < 20
   }
 
+  // Her path is a white line over the dark water where she began.
+  expect color_at(tab, model.diary.entries[45].place).r > 100
+
   expect not tab.is_visible("Your best here yet")
   tab.click("Try again")
   expect gauge(tab, "clock") == "1:30" and tab.is_visible("Start paddling")
@@ -50,6 +53,7 @@ test "her time in the seat is counted, drawn on the timeline, and kept as a reco
   point_at(tab, Pool(1).seats[0])
   wait(4s)
   early = tenths(gauge(tab, "score"))
+  elapsed_seconds = 30 - (gauge(tab, "clock").strip_prefix("1:")?.to_int() else 0)
   wait(2s)
   expect early > 0 and tenths(gauge(tab, "score")) == early + 20
   wait(80s)
@@ -62,6 +66,10 @@ test "her time in the seat is counted, drawn on the timeline, and kept as a reco
   }
 
   expect drawn_ticks / 3 == tenths(total)
+  sat_down = tab.attribute(css(".youngster rect:first-of-type"), "x")?.to_int() else 0
+  expect (sat_down / 3 + early) / 10 == elapsed_seconds
+  yuzu = [100, 300, 500].count(needed => tenths(total) >= needed)
+  expect yuzu > 0 and tab.count(css(".earned")) == yuzu
   expect tab.is_visible("Your best here yet")
 
   tab.click("Next spring")
