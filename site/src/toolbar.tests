@@ -32,7 +32,9 @@ test "starting over puts everything back, and forgets a key that was held" {
   tab.click("Start paddling")
   wait(1500ms)
   expect gauge(tab, "clock") == "1:29"
-  expect not shows_youngster_at(tab, middle + Vector { x: 95.0 })
+  for x in 60..150 by 10 {
+    expect not shows_youngster_at(tab, middle + Vector { x: F64(x) })
+  }
 }
 
 test "muting lasts through a reload" {
