@@ -1,5 +1,8 @@
 import test_tabs { css, role, wait }
-import ./browsing { gauge, open, start }
+import ./browsing { color_at, gauge, open, start }
+import ./paint/monkey
+import ./rules/cast { Character }
+import ./rules/vector { Vector }
 
 with test_tabs
 
@@ -7,6 +10,26 @@ test "the address picks the spring, and a number that isn't one gives the first"
   set_time_limit(120s)
   (query, name) = each(("42", "Spring 42"), ("0", "Spring 1"), ("soup", "Spring 1"))
   expect open("/?spring={query}").texts(css(".spring")) == [name]
+}
+
+// The tests of the rules run as native code, and this one checks the page's JavaScript.
+test "a shared address shows the spring that it did in the first release" {
+  set_time_limit(120s)
+  tab = open("/?spring=42")
+  sitters = [
+    (Character.ume, 168.0, 224.0),
+    (Character.hana, 724.0, 290.0),
+    (Character.taro, 132.0, 400.0),
+    (Character.kenta, 638.0, 542.0),
+  ]
+  for (elder, x, y) in sitters {
+    seen = color_at(tab, Vector { x, y: y - 0.3 * elder.size })
+    expect "#{seen.r.hex(2)}{seen.g.hex(2)}{seen.b.hex(2)}" == monkey.coat_of(elder).face
+  }
+
+  tab.click("Start paddling")
+  expect tab.texts(css(".ladder .name")).map(name => name.first_bytes(3))
+    == ["Ume", "Han", "Tar", "Ken", "Mam"]
 }
 
 test "opening the chooser pauses the round, and choosing a spring begins a new one" {

@@ -41,10 +41,12 @@ pub data Pool {
   elders: List<Character>,
 }
 
+// Of the generator's methods, this keeps to those whose results Stet promises not to change, so
+// that a number gives the same spring in every release.
 pub fn Pool.new(number: SpringNumber) -> Pool {
   var rng = random.new(number)
   shore = Shore(edit rng)
-  turning = if rng.chance(0.5) { 1.0 } else { -1.0 }
+  turning = if rng.float() < 0.5 { 1.0 } else { -1.0 }
   angles = seat_angles(shore, edit rng)
 
   // Each vent is just upstream of a seat, so that its plume washes over that seat.

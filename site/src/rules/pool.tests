@@ -3,6 +3,43 @@ test "a number always gives the same spring, and the next number another" {
   expect Pool(12).seats != Pool(13).seats
 }
 
+// Records and shared addresses go by a spring's number, so the figures in the next two tests are
+// those of the first release. If one fails, mend the code, and leave the figures as they are.
+test "spring 42 is as it was released" {
+  pool = Pool(42)
+  expect pool.elders == [:kenta, :taro, :hana, :ume] and pool.turning == -1.0
+  expect pool.vents.map(vent => rounded(vent.place)) == [(231, 163), (766, 368), (395, 625)]
+  expect pool.seats.map(rounded) == [
+    (168, 224), (290, 134), (466, 107), (610, 156), (724, 290), (759, 446), (638, 542), (480, 609),
+    (317, 618), (178, 535), (132, 400),
+  ]
+}
+
+test "all 9,999 springs are as they were released" {
+  set_time_limit(120s)
+  var digest: u64 = 0
+  for number in 1..=9999 {
+    for byte in layout(Pool(number)).bytes { digest = digest *% 1_000_003 +% u64(byte) }
+  }
+
+  expect digest == 1_396_074_458_500_823_505
+}
+
+fn rounded(place: Vector) -> (Int, Int) {
+  (place.x.round().to_int_clamped(), place.y.round().to_int_clamped())
+}
+
+// All that a player could tell of a pool. It's rounded, since a sine's last digit may change.
+fn layout(pool: Pool) -> Text {
+  outline = List.filled_by(12, hour => pool.shore.place(tau * F64(hour) / 12.0, 1.0))
+  places = (outline + pool.seats + pool.vents.map(vent => vent.place)).map(
+    place => "{place.x.to_fixed(1)},{place.y.to_fixed(1)}"
+  )
+  vigors = pool.vents.flat_map(vent => List.filled_by(8, i => vent.vigor(F64(5 * i)).to_fixed(2)))
+  elders = pool.elders.map(elder => "{elder.title}")
+  "{pool.turning.to_fixed(0)} {(places + vigors + elders).join(" ")}"
+}
+
 expect [1, 2, 4, 8].map(number => Pool(number).elders.size) == [2, 3, 4, 6]
 
 test "in every spring, the seats and vents are in the water and well apart" {

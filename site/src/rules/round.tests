@@ -10,6 +10,32 @@ test "the best seat is the one by the great vent, and the top elder starts in it
   expect round.troop.monkeys[1..].all(elder => elder.seat is not none)
 }
 
+// As in pool.tests, these figures are the first release's, and records rely on them.
+test "a spring begins with the same seats taken, and as warm, as when it was released" {
+  set_time_limit(120s)
+  (number, seats, degrees) = each(
+    (1, "Hana 4, Kenta 0", "39.8 34.5 34.3 34.4 37.7 34.1 34.1 34.1 34.3 34.4 34.6"),
+    (
+      42,
+      "Kenta 6, Taro 10, Hana 4, Ume 0",
+      "39.4 34.5 34.3 34.2 36.0 34.0 34.6 34.2 34.2 34.4 34.6",
+    ),
+    (
+      9999,
+      "Hana 8, Kenta 4, Ume 1, Taro 0",
+      "39.5 35.1 34.4 34.2 35.1 34.0 34.0 34.2 34.8 34.4 34.5",
+    ),
+  )
+  round = Round(number)
+  expect round.youngster().position == Vector { x: 432.0, y: 366.0 }
+  expect round.troop.monkeys[1..].map(it => "{it.character.title} {it.seat else -1}").join(", ")
+    == seats
+  expect round.pool.seats
+      .map(place => warmth.degrees(round.water.at(grid.cell_at(place))).to_fixed(1))
+      .join(" ")
+    == degrees
+}
+
 test "left in peace, the top elder keeps the best seat" {
   set_time_limit(120s)
   var round = Round(each(1, 6, 8))
