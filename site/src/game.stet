@@ -71,8 +71,7 @@ task keep_time {
 
 fn finish() {
   (number, score) = (@round.pool.number, @round.score())
-  @is_new_record = score > (@records.value.best(number) else 0)
-  @records.change(it => it.add(number, score))
+  @is_new_record = @records.change(it => it.add(number, score))
   @phase = :over
 }
 

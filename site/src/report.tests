@@ -77,3 +77,20 @@ test "her time in the seat is counted, drawn on the timeline, and kept as a reco
   tab.visit("/?spring=1")
   expect tab.texts(css(".spring small")) == ["best {total}"]
 }
+
+test "a round that falls short of another tab's record isn't called her best, and leaves it alone" {
+  set_time_limit(5m)
+  tab = start()
+  browsing.lure(tab, Pool(1))
+  point_at(tab, Pool(1).seats[0])
+  wait(4s)
+
+  // This tab hasn't heard of the record yet when its round ends.
+  records = `{"best_scores":[[1,2400],[2,30]]}`
+  tab.store(:local, "records", records, is_heard: false)
+  wait(82s)
+  expect 0 < tenths(tab.texts(css("h2 b"))[0]) < 800
+  expect not tab.is_visible("Your best here yet")
+  expect tab.texts(css(".spring small")) == ["best 80.0 s"]
+  expect tab.stored(:local, "records") == records
+}
