@@ -29,7 +29,42 @@ const whiskers: List<Vector> = List.filled_by(whisker_count, i => {
   Vector.from_angle(golden_angle * F64(i)) * (F64(i + 1) / F64(whisker_count)).sqrt()
 })
 
-pub fn can_feel(monkey: Monkey, cell: Cell) -> Bool {
+// What the claims mean by nearby: the cell that she's in, and those whose middles are within her
+// reach. It's spelled out, with no helper of the code's, so that no one slip can widen both.
+pub spec fn is_nearby(monkey: Monkey, cell: Cell) -> Bool {
+  (x, y) = (monkey.position.x, monkey.position.y)
+  is_under_her =
+    cell.column == (x / 6.0).to_int_clamped(0, 143) and cell.row == (y / 6.0).to_int_clamped(0, 119)
+  (across, down) = (x - (F64(cell.column) + 0.5) * 6.0, y - (F64(cell.row) + 0.5) * 6.0)
+  is_under_her or (across * across + down * down).sqrt() <= monkey.character.reach
+}
+
+// Nobody feels water that's more than 23 cells from her own, in a picture that's 144 by 120.
+pub proof fn nearby_is_near(monkey: Monkey, cell: Cell) {
+  require 0.0 <= monkey.position.x < 864.0 and 0.0 <= monkey.position.y < 720.0
+  require is_nearby(monkey, cell)
+  claim (cell.column - grid.cell_at(monkey.position).column).abs() <= 23
+  claim (cell.row - grid.cell_at(monkey.position).row).abs() <= 23
+
+  (x, y) = (monkey.position.x, monkey.position.y)
+  (across, down) = (x - (F64(cell.column) + 0.5) * 6.0, y - (F64(cell.row) + 0.5) * 6.0)
+  prove 0.0 < monkey.character.reach <= 132.0
+  prove across.abs() <= 900.0 and down.abs() <= 900.0
+  if (across * across + down * down).sqrt() <= 132.0 {
+    prove across * across + down * down <= 17425.0
+    prove across.abs() <= 132.1
+    prove down.abs() <= 132.1
+    prove (F64(grid.cell_at(monkey.position).column) + 0.5 - x / 6.0).abs() <= 0.51
+    prove (F64(grid.cell_at(monkey.position).row) + 0.5 - y / 6.0).abs() <= 0.51
+  }
+}
+
+fn can_feel(monkey: Monkey, cell: Cell) -> Bool {
+  claim result == is_nearby(monkey, cell)
+
+  prove identical(cell.center().x, (F64(cell.column) + 0.5) * 6.0)
+  prove identical(cell.center().y, (F64(cell.row) + 0.5) * 6.0)
+  prove identical((monkey.position - cell.center()).x, monkey.position.x - cell.center().x)
   cell == grid.cell_at(monkey.position)
     or cell.center().distance_to(monkey.position) <= monkey.character.reach
 }
@@ -37,7 +72,7 @@ pub fn can_feel(monkey: Monkey, cell: Cell) -> Bool {
 // Where the monkey would like to be, or none if nowhere tempts her.
 pub fn wish(troop: Troop, who: Int, pool: Pool, water: Water) -> Spot? {
   require 0 <= who < troop.monkeys.size
-  claim if result is some(spot) { can_feel(troop.monkeys[who], grid.cell_at(spot.place)) }
+  claim if result is some(spot) { is_nearby(troop.monkeys[who], grid.cell_at(spot.place)) }
 
   // She only swims to open water, or leaves her seat, for somewhere warmer than where she is.
   claim if result is some(spot) {
@@ -60,7 +95,7 @@ fn feel(spots: [Spot], water: Water) -> List<Felt> {
 
 pub spec fn feel_alike(monkey: Monkey, one: Water, other: Water) -> Bool {
   every cell: Cell {
-    if can_feel(monkey, cell) { one.at(cell) == other.at(cell) }
+    if is_nearby(monkey, cell) { one.at(cell) == other.at(cell) }
   }
 }
 
@@ -81,13 +116,13 @@ pub proof fn far_water_is_ignored(troop: Troop, who: Int, pool: Pool, one: Water
 }
 
 proof fn alike_at(monkey: Monkey, one: Water, other: Water, cell: Cell) {
-  require feel_alike(monkey, one, other) and can_feel(monkey, cell)
+  require feel_alike(monkey, one, other) and is_nearby(monkey, cell)
   claim one.at(cell) == other.at(cell)
 }
 
 fn spots_in_reach(troop: Troop, who: Int, pool: Pool) -> List<Spot> {
   require 0 <= who < troop.monkeys.size
-  claim every spot in result { can_feel(troop.monkeys[who], grid.cell_at(spot.place)) }
+  claim every spot in result { is_nearby(troop.monkeys[who], grid.cell_at(spot.place)) }
 
   monkey = troop.monkeys[who]
   var spots = List<Spot>()

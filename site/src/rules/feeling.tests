@@ -1,3 +1,4 @@
+import ./cast { Character }
 import ./shore
 
 const spring = Pool(1)
@@ -22,6 +23,23 @@ fn warmed_at(place: Vector, strength: F64) -> Water {
   var water = Water()
   water.feed(place, 40.0, strength)
   water
+}
+
+test "each monkey feels as far as her own reach, and no further" {
+  (character, reach) = each(
+    (Character.mame, 70.0),
+    (Character.goro, 96.0),
+    (Character.ume, 132.0),
+    (Character.kenta, 104.0),
+    (Character.hana, 120.0),
+    (Character.taro, 84.0),
+    (Character.sumi, 112.0),
+  )
+  (cell, middle) = (Cell { column: 70, row: 60 }, Vector { x: 423.0, y: 363.0 })
+  for way in [Vector { x: 1.0 }, Vector { y: -1.0 }, Vector { x: -0.6, y: 0.8 }] {
+    expect can_feel(Monkey { character, rank: 1, position: middle + way * (reach - 0.1) }, cell)
+    expect not can_feel(Monkey { character, rank: 1, position: middle + way * (reach + 0.1) }, cell)
+  }
 }
 
 test "a sitter stays put in water that's all alike" {

@@ -33,7 +33,11 @@ pub spec fn adds_no_heat(before: Water, after: Water) -> Bool {
 
 pub fn Water.new() -> Water { Water { cells: List.filled(cell_count, 0), wake: 0 } }
 
-pub fn Water.at(self, cell: Cell) -> Warmth { @cells[cell.index()] }
+pub fn Water.at(self, cell: Cell) -> Warmth {
+  claim result == @cells[144 * cell.row + cell.column]
+
+  @cells[cell.index()]
+}
 
 // Lets in a vent's water. Nothing else adds heat.
 pub fn Water.feed(edit self, vent: Vector, radius: F64, strength: F64) {
