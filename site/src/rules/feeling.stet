@@ -2,7 +2,7 @@
 import ./grid { Cell }
 import ./pool { Pool }
 import ./ticks { ticks_a_second }
-import ./troop { Monkey, Troop }
+import ./troop { Monkey, is_held_by }
 import ./vector { Vector }
 import ./warmth { Warmth }
 import ./water { Water }
@@ -70,22 +70,19 @@ fn can_feel(monkey: Monkey, cell: Cell) -> Bool {
 }
 
 // Where the monkey would like to be, or none if nowhere tempts her.
-pub fn wish(troop: Troop, who: Int, pool: Pool, water: Water) -> Spot? {
-  require 0 <= who < troop.monkeys.size
-  claim if result is some(spot) { is_nearby(troop.monkeys[who], grid.cell_at(spot.place)) }
+pub fn wish(monkey: Monkey, seniors: [Monkey], pool: Pool, water: Water) -> Spot? {
+  claim if result is some(spot) { is_nearby(monkey, grid.cell_at(spot.place)) }
 
   // She only swims to open water, or leaves her seat, for somewhere warmer than where she is.
   claim if result is some(spot) {
-    monkey = troop.monkeys[who]
     is_resting = spot.seat is not none and (monkey.seat is none or monkey.seat == spot.seat)
     is_resting or water.at(grid.cell_at(spot.place)) > water.at(grid.cell_at(monkey.position))
   }
 
-  monkey = troop.monkeys[who]
   choose(
     monkey,
     water.at(grid.cell_at(monkey.position)),
-    feel(spots_in_reach(troop, who, pool), water),
+    feel(spots_in_reach(monkey, seniors, pool), water),
   )
 }
 
@@ -100,13 +97,17 @@ pub spec fn feel_alike(monkey: Monkey, one: Water, other: Water) -> Bool {
 }
 
 // However the water beyond a monkey's reach is changed, she wishes for the same thing.
-pub proof fn far_water_is_ignored(troop: Troop, who: Int, pool: Pool, one: Water, other: Water) {
-  require 0 <= who < troop.monkeys.size
-  require feel_alike(troop.monkeys[who], one, other)
-  claim identical(wish(troop, who, pool, one), wish(troop, who, pool, other))
+pub proof fn far_water_is_ignored(
+  monkey: Monkey,
+  seniors: [Monkey],
+  pool: Pool,
+  one: Water,
+  other: Water,
+) {
+  require feel_alike(monkey, one, other)
+  claim identical(wish(monkey, seniors, pool, one), wish(monkey, seniors, pool, other))
 
-  monkey = troop.monkeys[who]
-  spots = spots_in_reach(troop, who, pool)
+  spots = spots_in_reach(monkey, seniors, pool)
   alike_at(monkey, one, other, grid.cell_at(monkey.position))
   prove every i in 0..spots.size { identical(feel(spots, one)[i], feel(spots, other)[i]) } by {
     alike_at(monkey, one, other, grid.cell_at(spots[i].place))
@@ -120,11 +121,9 @@ proof fn alike_at(monkey: Monkey, one: Water, other: Water, cell: Cell) {
   claim one.at(cell) == other.at(cell)
 }
 
-fn spots_in_reach(troop: Troop, who: Int, pool: Pool) -> List<Spot> {
-  require 0 <= who < troop.monkeys.size
-  claim every spot in result { is_nearby(troop.monkeys[who], grid.cell_at(spot.place)) }
+fn spots_in_reach(monkey: Monkey, seniors: [Monkey], pool: Pool) -> List<Spot> {
+  claim every spot in result { is_nearby(monkey, grid.cell_at(spot.place)) }
 
-  monkey = troop.monkeys[who]
   var spots = List<Spot>()
   for whisker in whiskers {
     place = monkey.position + whisker * monkey.character.reach
@@ -132,7 +131,7 @@ fn spots_in_reach(troop: Troop, who: Int, pool: Pool) -> List<Spot> {
   }
 
   for seat, place in pool.seats {
-    if troop.may_take(who, seat) { spots.push(Spot { place, seat }) }
+    if not is_held_by(seniors, seat) { spots.push(Spot { place, seat }) }
   }
 
   spots.filter(spot => can_feel(monkey, grid.cell_at(spot.place)))

@@ -1,5 +1,6 @@
 import ./cast { Character }
 import ./shore
+import ./troop { Troop }
 
 const spring = Pool(1)
 
@@ -13,6 +14,10 @@ fn troop_with(sitter: Int) -> Troop {
   troop.join(:goro, inward(50.0))
   for _ in 0..600 { troop.make(sitter, :sit(ledge, spring.seats[ledge])) }
   troop
+}
+
+fn wish_of(troop: Troop, who: Int, water: Water) -> Spot? {
+  wish(troop.monkeys[who], troop.seniors_of(who), spring, water)
 }
 
 fn inward(distance: F64) -> Vector {
@@ -43,44 +48,44 @@ test "each monkey feels as far as her own reach, and no further" {
 }
 
 test "a sitter stays put in water that's all alike" {
-  expect wish(troop_with(1), 1, spring, Water())?.seat == ledge
+  expect wish_of(troop_with(1), 1, Water())?.seat == ledge
 }
 
 test "warm water within reach draws a sitter out, and toward it" {
-  spot = wish(troop_with(1), 1, spring, warmed_at(inward(70.0), 0.8)) else panic("he has no wish")
+  spot = wish_of(troop_with(1), 1, warmed_at(inward(70.0), 0.8)) else panic("he has no wish")
   expect spot.seat is none and spot.place.distance_to(inward(70.0)) < 25.0
 }
 
 test "the hottest water goes unnoticed if it's out of reach" {
-  expect wish(troop_with(1), 1, spring, warmed_at(inward(140.0), 1.0))?.seat == ledge
+  expect wish_of(troop_with(1), 1, warmed_at(inward(140.0), 1.0))?.seat == ledge
 }
 
 test "it takes more than slightly warmer water to beat a warm seat" {
   var water = warmed_at(spring.seats[ledge], 0.6)
   water.feed(inward(85.0), 40.0, 0.68)
-  expect wish(troop_with(1), 1, spring, water)?.seat == ledge
+  expect wish_of(troop_with(1), 1, water)?.seat == ledge
   water.feed(inward(85.0), 40.0, 0.9)
-  expect wish(troop_with(1), 1, spring, water)?.seat is none
+  expect wish_of(troop_with(1), 1, water)?.seat is none
 }
 
 test "a senior wishes for a junior's warm seat, but a junior doesn't wish for a senior's" {
   water = warmed_at(spring.seats[ledge], 0.8)
-  expect wish(troop_with(0), 1, spring, water)?.seat == ledge
-  expect wish(troop_with(1), 0, spring, water)?.seat is none
+  expect wish_of(troop_with(0), 1, water)?.seat == ledge
+  expect wish_of(troop_with(1), 0, water)?.seat is none
 }
 
 test "a long swim makes a cool seat better than warm water" {
   water = warmed_at(inward(100.0), 0.3)
   var troop = Troop()
   troop.join(:hana, inward(50.0))
-  expect wish(troop, 0, spring, water)?.seat is none
+  expect wish_of(troop, 0, water)?.seat is none
   for _ in 0..600 { troop.make(0, :swim(inward(50.0), Vector {})) }
-  expect wish(troop, 0, spring, water)?.seat == ledge
+  expect wish_of(troop, 0, water)?.seat == ledge
 }
 
 test "a fresh swimmer in the warmest water doesn't leave it for a cold seat" {
   var troop = Troop()
   troop.join(:hana, inward(70.0))
   place = grid.cell_at(inward(70.0)).center()
-  expect wish(troop, 0, spring, warmed_at(place, 0.9)) is none
+  expect wish_of(troop, 0, warmed_at(place, 0.9)) is none
 }

@@ -86,7 +86,7 @@ pub fn Round.advance(edit self, aim: Vector?) {
 
   // The elders move first, so that each junior makes way for where her seniors now are.
   for who in reverse 1..@troop.monkeys.size {
-    wish = feeling.wish(@troop, who, @pool, @water)
+    wish = feeling.wish(@troop.monkeys[who], @troop.seniors_of(who), @pool, @water)
     @troop.make(who, swimming.elder_move(@troop.monkeys[who], wish, @pool, @current_under(who)))
   }
 
@@ -108,7 +108,9 @@ fn Round.paddle(edit self, aim: Vector?) {
   }
 
   last_velocity = @youngster().velocity
-  @troop.make(0, swimming.youngster_move(@troop, aim, @pool, @water, @current_under(0)))
+  elders = @troop.seniors_of(0)
+  move = swimming.youngster_move(@youngster(), elders, aim, @pool, @water, @current_under(0))
+  @troop.make(0, move)
   youngster = @youngster()
   @churn += (swimming.churn(last_velocity, youngster.velocity) - @churn) * 0.25
   @currents.paddle(youngster.position, youngster.velocity, tick_seconds)

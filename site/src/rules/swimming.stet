@@ -2,7 +2,7 @@
 import ./feeling { Spot }
 import ./pool { Pool, swimming_extent }
 import ./ticks { tick_seconds }
-import ./troop { Monkey, Move, Troop }
+import ./troop { Monkey, Move, is_held_by }
 import ./vector { Vector }
 import ./water { Water }
 
@@ -28,21 +28,22 @@ pub fn elder_move(elder: Monkey, wish: Spot?, pool: Pool, current: Vector) -> Mo
 
 // `aim` is where the player is leading her. Without one, she drifts toward warmth as the others do.
 pub fn youngster_move(
-  troop: Troop,
+  youngster: Monkey,
+  elders: [Monkey],
   aim: Vector?,
   pool: Pool,
   water: Water,
   current: Vector,
 ) -> Move {
-  youngster = troop.monkeys[0]
-  if pool.seat_near(youngster.position, seat_radius) is some(seat) and troop.may_take(0, seat) {
+  if pool.seat_near(youngster.position, seat_radius) is some(seat)
+      and not is_held_by(elders, seat) {
     place = pool.seats[seat]
     if (aim else place).distance_to(place) <= seat_radius * 1.4 { return :sit(seat, place) }
   }
 
   velocity = if aim is some(target) {
     ((target - youngster.position) * eagerness).at_most(youngster.character.pace)
-  } else if feeling.wish(troop, 0, pool, water) is some(spot) {
+  } else if feeling.wish(youngster, elders, pool, water) is some(spot) {
     (spot.place - youngster.position).at_most(drifting_speed)
   } else {
     current

@@ -27,6 +27,14 @@ pub type Troop { pub readonly monkeys: List<Monkey> }
   claim every i, one in @monkeys {
     every j, other in @monkeys { i == j or one.seat is none or one.seat != other.seat }
   }
+  // No change, of any kind, alters a rank or hands a monkey's seat straight to her junior.
+  claim every method {
+    every i, was in old @monkeys {
+      i < @monkeys.size and @monkeys[i].rank == was.rank and every now in @monkeys {
+        was.seat is none or now.seat != was.seat or now.rank >= was.rank
+      }
+    }
+  }
 
 pub fn Troop.new() -> Troop { Troop { monkeys: [] } }
 
@@ -41,11 +49,15 @@ pub fn Troop.join(edit self, character: Character, position: Vector) {
 
 pub fn Troop.sitter(self, seat: Int) -> Int? { @monkeys.find_where(monkey => monkey.seat == seat) }
 
-pub fn Troop.may_take(self, who: Int, seat: Int) -> Bool {
+// A monkey's move is worked out from herself and these, so a junior can't come into it.
+pub fn Troop.seniors_of(self, who: Int) -> [Monkey] {
   require 0 <= who < @monkeys.size
 
-  sitter = @sitter(seat) else return true
-  sitter == who or @monkeys[sitter].rank < @monkeys[who].rank
+  @monkeys[who + 1..]
+}
+
+pub fn is_held_by(seniors: [Monkey], seat: Int) -> Bool {
+  seniors.any(senior => senior.seat == seat)
 }
 
 // All that a monkey can do in a tick. To sit is to settle into the seat at `place`.
@@ -83,20 +95,36 @@ pub fn Troop.make(edit self, who: Int, move: Move) {
     if is_seniors { identical(self, old self) } else { @monkeys[who].seat == seat }
   }
 
-  match move {
-    :swim(place, velocity) => {
-      position = @clear_of_seniors(who, place)
-      @monkeys[who] = @monkeys[who].moved(position, velocity, none)
-    }
-    :sit(seat, place) => {
-      if not @may_take(who, seat) { return }
-      if @sitter(seat) is some(junior) and junior != who {
-        @monkeys[junior] = Monkey { ..@monkeys[junior], seat: none, ticks: 0 }
-      }
+  claim identical(@monkeys[who], (old @monkeys[who]).after(move, (old self).seniors_of(who)))
 
-      position = @monkeys[who].position + (place - @monkeys[who].position) * 0.2
-      @monkeys[who] = @monkeys[who].moved(position, Vector {}, seat)
-    }
+  moved = @monkeys[who].after(move, @seniors_of(who))
+  if moved.seat is some(seat) and @sitter(seat) is some(junior) and junior != who {
+    @monkeys[junior] = Monkey { ..@monkeys[junior], seat: none, ticks: 0 }
+  }
+
+  @monkeys[who] = moved
+}
+
+pub spec fn is_clear_of(monkey: Monkey, seniors: [Monkey], place: Vector) -> Bool {
+  every senior in seniors {
+    senior.position.distance_to(place) >= senior.character.size + monkey.character.size
+  }
+}
+
+// How a move leaves the monkey who makes it.
+pub fn Monkey.after(self, move: Move, seniors: [Monkey]) -> Monkey {
+  claim result.rank == @rank and result.character == @character
+
+  // A swimmer gets just where she's going, unless she'd touch a senior there.
+  claim if move is :swim(place, velocity) {
+    identical(result.velocity, velocity)
+      and (identical(result.position, place) or not is_clear_of(self, seniors, place))
+  }
+
+  match move {
+    :swim(place, velocity) => @moved(@clear_of(seniors, place), velocity, none)
+    :sit(seat, _) if is_held_by(seniors, seat) => self
+    :sit(seat, place) => @moved(@position + (place - @position) * 0.2, Vector {}, seat)
   }
 }
 
@@ -105,17 +133,20 @@ fn Monkey.moved(self, position: Vector, velocity: Vector, seat: Int?) -> Monkey 
 }
 
 // When two monkeys meet, it's always the junior who is nudged aside.
-fn Troop.clear_of_seniors(self, who: Int, place: Vector) -> Vector {
-  require 0 <= who < @monkeys.size
+fn Monkey.clear_of(self, seniors: [Monkey], place: Vector) -> Vector {
+  claim if is_clear_of(self, seniors, place) { identical(result, place) }
 
   var position = place
-  for senior in @monkeys[who + 1..] {
-    room = (senior.character.size + @monkeys[who].character.size) * elbow_room
+  for senior in seniors {
+    invariant if is_clear_of(self, seniors, place) { identical(position, place) }
+
+    room = (senior.character.size + @character.size) * elbow_room
     away = position - senior.position
-    overlap = room - away.length()
-    if overlap > 0.0 {
+    prove 20.0 <= senior.character.size <= 32.0 and 20.0 <= @character.size <= 32.0
+    prove room <= senior.character.size + @character.size
+    if away.length() < room {
       direction = if away.length() > 0.0 { away } else { Vector { y: 1.0 } }
-      position += direction.with_length(overlap * firmness)
+      position += direction.with_length((room - away.length()) * firmness)
     }
   }
 
