@@ -102,5 +102,5 @@ pub table elder_count(number: SpringNumber) -> Size {
 }
 
 pub fn Pool.seat_near(self, place: Vector, distance: F64) -> Int? {
-  @seats.find_where(seat => seat.distance_to(place) <= distance)
+  @seats.find_where(seat => place.distance_to(seat) <= distance)
 }

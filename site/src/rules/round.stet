@@ -87,7 +87,10 @@ pub fn Round.advance(edit self, aim: Vector?) {
   // The elders move first, so that each junior makes way for where her seniors now are.
   for who in reverse 1..@troop.monkeys.size {
     wish = feeling.wish(@troop.monkeys[who], @troop.seniors_of(who), @pool, @water)
-    @troop.make(who, swimming.elder_move(@troop.monkeys[who], wish, @pool, @current_under(who)))
+    @troop.make(
+      who,
+      swimming.elder_move(@troop.monkeys[who], wish, @pool.shore, @current_under(who)),
+    )
   }
 
   @paddle(aim)

@@ -1,6 +1,7 @@
 // Turns what a monkey wants into her next move.
 import ./feeling { Spot }
 import ./pool { Pool, swimming_extent }
+import ./shore { Shore }
 import ./ticks { tick_seconds }
 import ./troop { Monkey, Move, is_held_by }
 import ./vector { Vector }
@@ -16,14 +17,71 @@ const drifting_speed = 24.0
 // Up to this speed she glides, and keeps the heat in her wake.
 pub const gliding_speed = 110.0
 
+// What the claims mean by being at a seat. It's spelled out, so that no one slip can widen both it
+// and the code.
+pub spec fn is_beside(monkey: Monkey, seat: Vector) -> Bool {
+  (across, down) = (seat.x - monkey.position.x, seat.y - monkey.position.y)
+  (across * across + down * down).sqrt() <= 28.0
+}
+
 // An elder with no wish goes with the `current`, which is the velocity of the water that she's in.
-pub fn elder_move(elder: Monkey, wish: Spot?, pool: Pool, current: Vector) -> Move {
-  spot = wish else return swim(elder, current, pool)
+// She's given the shore and not the pool, so that no vent can draw her from afar.
+pub fn elder_move(elder: Monkey, wish: Spot?, shore: Shore, current: Vector) -> Move {
+  // She sits in the seat that she wishes for once she's beside it, and otherwise swims to her wish.
+  claim identical(result, match wish {
+    some(Spot { place, seat: some(seat) }) if is_beside(elder, place) => Move.sit(seat, place)
+    some(spot) => swim(elder, toward(elder, spot.place), shore)
+    none => swim(elder, current, shore)
+  })
+
+  // In still water, nothing moves an elder who has no wish.
+  claim if wish is none and current == Vector {} and is_floating(elder, shore) {
+    result is :swim(place, _) and place == elder.position
+  }
+
+  spot = wish else return swim(elder, current, shore)
   if spot.seat is some(seat) and elder.position.distance_to(spot.place) <= seat_radius {
     return :sit(seat, spot.place)
   }
 
-  swim(elder, ((spot.place - elder.position) * 3.0).at_most(elder.character.pace), pool)
+  swim(elder, toward(elder, spot.place), shore)
+}
+
+spec fn is_floating(monkey: Monkey, shore: Shore) -> Bool {
+  monkey.velocity == Vector {}
+    and is_in_picture(monkey.position)
+    and shore.extent(monkey.position) <= swimming_extent
+}
+
+spec fn is_in_picture(place: Vector) -> Bool { 0.0 <= place.x <= 864.0 and 0.0 <= place.y <= 720.0 }
+
+// The velocity that takes an elder to a place. She slows down as she arrives.
+fn toward(elder: Monkey, place: Vector) -> Vector {
+  // It's the way there times a positive number, so it points straight at the place.
+  spec way = place - elder.position
+  claim if is_in_picture(place) and is_in_picture(elder.position) and way.length() >= 1.0 {
+    any scale: F64 {
+      0.01 <= scale <= 1.01 and identical(result, way * 3.0 * scale)
+    }
+  }
+
+  spec length = (way * 3.0).length()
+  spec scale = min(length, elder.character.pace) / length
+  prove 54.0 <= elder.character.pace <= 270.0
+  prove if is_in_picture(place) and is_in_picture(elder.position) and way.length() >= 1.0 {
+    way.x.abs() <= 865.0 and way.y.abs() <= 721.0 and way.x * way.x + way.y * way.y >= 0.99
+  }
+
+  prove if is_in_picture(place) and is_in_picture(elder.position) and way.length() >= 1.0 {
+    1.0 <= length <= 4000.0
+  }
+
+  prove if 1.0 <= length <= 4000.0 { 0.01 <= scale <= 1.01 }
+  prove if 1.0 <= length <= 4000.0 {
+    identical((way * 3.0).at_most(elder.character.pace), way * 3.0 * scale)
+  }
+
+  ((place - elder.position) * 3.0).at_most(elder.character.pace)
 }
 
 // `aim` is where the player is leading her. Without one, she drifts toward warmth as the others do.
@@ -35,6 +93,13 @@ pub fn youngster_move(
   water: Water,
   current: Vector,
 ) -> Move {
+  claim if result is :sit(seat, place) {
+    0 <= seat < pool.seats.size
+      and identical(place, pool.seats[seat])
+      and is_beside(youngster, place)
+      and not is_held_by(elders, seat)
+  }
+
   if pool.seat_near(youngster.position, seat_radius) is some(seat)
       and not is_held_by(elders, seat) {
     place = pool.seats[seat]
@@ -49,13 +114,13 @@ pub fn youngster_move(
     current
   }
 
-  swim(youngster, velocity, pool)
+  swim(youngster, velocity, pool.shore)
 }
 
 // Eases toward the wanted velocity, so that nobody starts or stops dead.
-fn swim(monkey: Monkey, wanted: Vector, pool: Pool) -> Move {
+fn swim(monkey: Monkey, wanted: Vector, shore: Shore) -> Move {
   velocity = monkey.velocity + (wanted - monkey.velocity) * 0.18
-  place = pool.shore.confine(monkey.position + velocity * tick_seconds, swimming_extent)
+  place = shore.confine(monkey.position + velocity * tick_seconds, swimming_extent)
   :swim(place, (place - monkey.position) / tick_seconds)
 }
 
