@@ -73,6 +73,8 @@ fn can_feel(monkey: Monkey, cell: Cell) -> Bool {
 pub fn wish(monkey: Monkey, seniors: [Monkey], pool: Pool, water: Water) -> Spot? {
   claim if result is some(spot) { is_nearby(monkey, grid.cell_at(spot.place)) }
 
+  claim if result is some(spot) { is_open_to_her(spot, seniors, pool) }
+
   // She only swims to open water, or leaves her seat, for somewhere warmer than where she is.
   claim if result is some(spot) {
     is_resting = spot.seat is not none and (monkey.seat is none or monkey.seat == spot.seat)
@@ -84,6 +86,14 @@ pub fn wish(monkey: Monkey, seniors: [Monkey], pool: Pool, water: Water) -> Spot
     water.at(grid.cell_at(monkey.position)),
     feel(spots_in_reach(monkey, seniors, pool), water),
   )
+}
+
+// A spot that's a seat is where that seat really is, and no senior is in it.
+pub spec fn is_open_to_her(spot: Spot, seniors: [Monkey], pool: Pool) -> Bool {
+  seat = spot.seat else return true
+  0 <= seat < pool.seats.size
+    and identical(spot.place, pool.seats[seat])
+    and every senior in seniors { senior.seat != seat }
 }
 
 fn feel(spots: [Spot], water: Water) -> List<Felt> {
@@ -123,6 +133,7 @@ proof fn alike_at(monkey: Monkey, one: Water, other: Water, cell: Cell) {
 
 fn spots_in_reach(monkey: Monkey, seniors: [Monkey], pool: Pool) -> List<Spot> {
   claim every spot in result { is_nearby(monkey, grid.cell_at(spot.place)) }
+  claim every spot in result { is_open_to_her(spot, seniors, pool) }
 
   var spots = List<Spot>()
   for whisker in whiskers {

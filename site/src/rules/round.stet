@@ -9,6 +9,7 @@ import ./shore
 import ./swimming
 import ./ticks { tick_seconds, ticks_a_second }
 import ./troop { Monkey, Troop }
+import ./turns { after_turn, elders_took_turns, made_way }
 import ./vector { Vector }
 import ./warmth { Warmth }
 import ./water { Water }
@@ -82,21 +83,54 @@ pub fn Round.advance(edit self, aim: Vector?) {
     @score() == old @score() + (if @youngster().seat == @best_seat { 1 } else { 0 })
   }
 
+  // Each monkey makes her own move, and nothing else moves her but her seniors.
+  claim if not old @is_over() { elders_took_turns(old self, @troop) }
+  claim if not old @is_over() { turns.youngster_took_turn(old self, @troop, aim) }
+
+  claim turns.keeps_ranks(old @troop, @troop)
+  claim if not old @is_over() { turns.sat_from_beside(old self, @troop) }
+
   if @is_over() { return }
 
-  // The elders move first, so that each junior makes way for where her seniors now are.
-  for who in reverse 1..@troop.monkeys.size {
-    wish = feeling.wish(@troop.monkeys[who], @troop.seniors_of(who), @pool, @water)
-    @troop.make(
-      who,
-      swimming.elder_move(@troop.monkeys[who], wish, @pool.shore, @current_under(who)),
-    )
-  }
-
+  @move_elders()
   @paddle(aim)
   @move_water()
   entry = Entry { holder: @holder(), place: @youngster().position, is_gliding: @is_gliding() }
   @diary.note(entry, @water)
+}
+
+// The elders move from the top down, so that each junior makes way for where her seniors now are.
+fn Round.move_elders(edit self) {
+  claim identical(self, Round { ..old self, troop: @troop })
+  claim elders_took_turns(old self, @troop)
+
+  for who in reverse 1..@troop.monkeys.size {
+    invariant identical(self, Round { ..old self, troop: @troop })
+    invariant @troop.monkeys.size == old @troop.monkeys.size
+    invariant every i, monkey in @troop.monkeys {
+      if i < who {
+        identical(monkey, made_way(old @troop.monkeys[i], @troop.monkeys[who..]))
+      }
+    }
+
+    invariant every i in who..@troop.monkeys.size {
+      identical(@troop.monkeys[i], after_turn(old self, i, @troop.monkeys[i + 1..]))
+    }
+
+    spec before = @troop
+    elder = @troop.monkeys[who]
+    wish = feeling.wish(elder, @troop.seniors_of(who), @pool, @water)
+    @troop.make(who, swimming.elder_move(elder, wish, @pool.shore, @current_under(who)))
+    prove identical(@troop.monkeys[who + 1..], before.monkeys[who + 1..])
+    prove identical(@troop.monkeys[who], after_turn(old self, who, before.monkeys[who + 1..]))
+    prove every i in who + 1..@troop.monkeys.size {
+      identical(@troop.monkeys[i + 1..], before.monkeys[i + 1..])
+    }
+
+    prove every i in who + 1..@troop.monkeys.size {
+      identical(@troop.monkeys[i], before.monkeys[i])
+    }
+  }
 }
 
 fn Round.current_under(self, who: Int) -> Vector {

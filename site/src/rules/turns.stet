@@ -1,0 +1,92 @@
+// What the claims about a tick say. None of this is run: `Round.advance` is proved to keep it.
+import ./feeling { feel_alike }
+import ./grid
+import ./round { Round }
+import ./swimming { is_beside }
+import ./troop { Monkey, Troop }
+import ./vector { Vector }
+
+// A monkey as her turn finds her, once her seniors have had theirs.
+pub spec fn made_way(monkey: Monkey, seniors: [Monkey]) -> Monkey {
+  is_turned_out = monkey.seat is not none and any senior in seniors { senior.seat == monkey.seat }
+  if is_turned_out { Monkey { ..monkey, seat: none, ticks: 0 } } else { monkey }
+}
+
+// An elder once she has had her turn too.
+pub spec fn after_turn(round: Round, who: Int, seniors: [Monkey]) -> Monkey {
+  opaque
+
+  require 0 <= who < round.troop.monkeys.size
+  claim if result.seat is some(seat) {
+    0 <= seat < round.pool.seats.size
+      and is_beside(round.troop.monkeys[who], round.pool.seats[seat])
+  }
+
+  elder = made_way(round.troop.monkeys[who], seniors)
+  wish = feeling.wish(elder, seniors, round.pool, round.water)
+  current = round.currents.velocity(grid.cell_at(elder.position))
+  elder.after(swimming.elder_move(elder, wish, round.pool.shore, current), seniors)
+}
+
+pub spec fn elders_took_turns(before: Round, after: Troop) -> Bool {
+  after.monkeys.size == before.troop.monkeys.size and every who in 1..after.monkeys.size {
+    identical(after.monkeys[who], after_turn(before, who, after.monkeys[who + 1..]))
+  }
+}
+
+pub spec fn youngster_took_turn(before: Round, after: Troop, aim: Vector?) -> Bool {
+  [was, ..] = before.troop.monkeys else return false
+  [now, ..] = after.monkeys else return false
+  elders = after.monkeys[1..]
+  youngster = made_way(was, elders)
+  current = before.currents.velocity(grid.cell_at(youngster.position))
+  move = swimming.youngster_move(youngster, elders, aim, before.pool, before.water, current)
+  identical(now, youngster.after(move, elders))
+}
+
+pub spec fn keeps_ranks(before: Troop, after: Troop) -> Bool {
+  after.monkeys.size == before.monkeys.size and every who, was in before.monkeys {
+    after.monkeys[who].rank == was.rank and after.monkeys[who].character == was.character
+  }
+}
+
+// Whoever ends a tick in a seat began it beside that seat, so nobody is turned out from afar.
+pub spec fn sat_from_beside(before: Round, after: Troop) -> Bool {
+  after.monkeys.size == before.troop.monkeys.size and every who, now in after.monkeys {
+    if now.seat is some(seat) {
+      0 <= seat < before.pool.seats.size
+        and is_beside(before.troop.monkeys[who], before.pool.seats[seat])
+    }
+  }
+}
+
+// Take two rounds with the same pool and currents, which agree on the elders from `who` up and on
+// the water that's near them. Those elders end the tick alike in both, wherever their juniors are,
+// whatever the player does, and however warm the rest of the water is.
+pub proof fn juniors_and_far_water_move_no_elder(
+  one: Round,
+  one_after: Troop,
+  other: Round,
+  other_after: Troop,
+  who: Int,
+) {
+  require elders_took_turns(one, one_after) and elders_took_turns(other, other_after)
+  require identical(one.pool, other.pool) and identical(one.currents, other.currents)
+  require 1 <= who <= one.troop.monkeys.size and one.troop.monkeys.size == other.troop.monkeys.size
+  require every i in who..one.troop.monkeys.size {
+    identical(one.troop.monkeys[i], other.troop.monkeys[i])
+      and feel_alike(one.troop.monkeys[i], one.water, other.water)
+  }
+
+  claim identical(one_after.monkeys[who..], other_after.monkeys[who..])
+  decreases one.troop.monkeys.size - who
+
+  if who < one.troop.monkeys.size {
+    juniors_and_far_water_move_no_elder(one, one_after, other, other_after, who + 1)
+    seniors = one_after.monkeys[who + 1..]
+    elder = made_way(one.troop.monkeys[who], seniors)
+    feeling.far_water_is_ignored(elder, seniors, one.pool, one.water, other.water)
+    prove identical(after_turn(one, who, seniors), after_turn(other, who, seniors))
+    prove identical(one_after.monkeys[who], other_after.monkeys[who])
+  }
+}
