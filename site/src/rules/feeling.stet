@@ -81,6 +81,24 @@ pub fn wish(monkey: Monkey, seniors: [Monkey], pool: Pool, water: Water) -> Spot
     is_resting or water.at(grid.cell_at(spot.place)) > water.at(grid.cell_at(monkey.position))
   }
 
+  // She has a wish if she feels anywhere that's 0.04 degrees warmer, or feels her own seat.
+  claim every spot in spots_in_reach(monkey, seniors, pool) {
+    if water.at(grid.cell_at(spot.place)) > water.at(grid.cell_at(monkey.position)) + 400 {
+      result is not none
+    }
+  }
+
+  claim if feels_own_seat(monkey, pool) and not is_held_by(seniors, monkey.seat else 0) {
+    result is not none
+  }
+
+  // If she picks open water, it's the warmest that she feels.
+  claim if result is some(chosen) and chosen.seat is none {
+    every spot in spots_in_reach(monkey, seniors, pool) {
+      water.at(grid.cell_at(spot.place)) <= water.at(grid.cell_at(chosen.place))
+    }
+  }
+
   choose(
     monkey,
     water.at(grid.cell_at(monkey.position)),
@@ -94,6 +112,11 @@ pub spec fn is_open_to_her(spot: Spot, seniors: [Monkey], pool: Pool) -> Bool {
   0 <= seat < pool.seats.size
     and identical(spot.place, pool.seats[seat])
     and every senior in seniors { senior.seat != seat }
+}
+
+pub spec fn feels_own_seat(monkey: Monkey, pool: Pool) -> Bool {
+  seat = monkey.seat else return false
+  0 <= seat < pool.seats.size and is_nearby(monkey, grid.cell_at(pool.seats[seat]))
 }
 
 fn feel(spots: [Spot], water: Water) -> List<Felt> {
@@ -134,6 +157,11 @@ proof fn alike_at(monkey: Monkey, one: Water, other: Water, cell: Cell) {
 fn spots_in_reach(monkey: Monkey, seniors: [Monkey], pool: Pool) -> List<Spot> {
   claim every spot in result { is_nearby(monkey, grid.cell_at(spot.place)) }
   claim every spot in result { is_open_to_her(spot, seniors, pool) }
+  claim every seat, place in pool.seats {
+    if is_nearby(monkey, grid.cell_at(place)) and not is_held_by(seniors, seat) {
+      any spot in result { spot.seat == seat }
+    }
+  }
 
   var spots = List<Spot>()
   for whisker in whiskers {
@@ -142,6 +170,12 @@ fn spots_in_reach(monkey: Monkey, seniors: [Monkey], pool: Pool) -> List<Spot> {
   }
 
   for seat, place in pool.seats {
+    invariant every earlier in 0..seat {
+      is_held_by(seniors, earlier) or any spot in spots {
+        identical(spot, Spot { place: pool.seats[earlier], seat: earlier })
+      }
+    }
+
     if not is_held_by(seniors, seat) { spots.push(Spot { place, seat }) }
   }
 

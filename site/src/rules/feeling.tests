@@ -56,6 +56,20 @@ test "warm water within reach draws a sitter out, and toward it" {
   expect spot.seat is none and spot.place.distance_to(inward(70.0)) < 25.0
 }
 
+test "a patch as wide as a ribbon is noticed anywhere within reach, on every side" {
+  character = each(Character.all)
+  monkey = Monkey { character, rank: 1, position: shore.middle }
+  for degrees in 0..360 by 15 {
+    for distance in [30.0, 0.7 * character.reach, character.reach - 12.0] {
+      place = shore.middle + Vector.from_angle(F64(degrees).to_radians()) * distance
+      var water = Water()
+      water.feed(place, 27.0, 0.5)
+      spot = wish(monkey, [], spring, water) else panic("nothing was felt at {degrees} degrees")
+      expect spot.place.distance_to(place) < 20.0
+    }
+  }
+}
+
 test "the hottest water goes unnoticed if it's out of reach" {
   expect wish_of(troop_with(1), 1, warmed_at(inward(140.0), 1.0))?.seat == ledge
 }

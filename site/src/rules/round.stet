@@ -89,6 +89,7 @@ pub fn Round.advance(edit self, aim: Vector?) {
 
   claim turns.keeps_ranks(old @troop, @troop)
   claim if not old @is_over() { turns.sat_from_beside(old self, @troop) }
+  claim if not old @is_over() { turns.left_with_cause(old self, @troop) }
 
   if @is_over() { return }
 
@@ -103,6 +104,7 @@ pub fn Round.advance(edit self, aim: Vector?) {
 fn Round.move_elders(edit self) {
   claim identical(self, Round { ..old self, troop: @troop })
   claim elders_took_turns(old self, @troop)
+  claim turns.left_with_cause(old self, @troop)
 
   for who in reverse 1..@troop.monkeys.size {
     invariant identical(self, Round { ..old self, troop: @troop })
@@ -117,10 +119,28 @@ fn Round.move_elders(edit self) {
       identical(@troop.monkeys[i], after_turn(old self, i, @troop.monkeys[i + 1..]))
     }
 
+    invariant every i in who..@troop.monkeys.size {
+      turns.had_cause(old self, old @troop.monkeys[i], @troop.monkeys[i], @troop.monkeys[i + 1..])
+    }
+
     spec before = @troop
     elder = @troop.monkeys[who]
     wish = feeling.wish(elder, @troop.seniors_of(who), @pool, @water)
     @troop.make(who, swimming.elder_move(elder, wish, @pool.shore, @current_under(who)))
+    prove if wish is some(spot) and elder.seat is not none and spot.seat != elder.seat {
+      turns.feels_warmer_water(old @troop.monkeys[who], @water)
+    } by {
+      prove wish is some(spot)
+        and feeling.is_nearby(old @troop.monkeys[who], grid.cell_at(spot.place))
+    }
+
+    prove if turns.is_settled(elder, @pool) { wish is not none }
+    prove turns.had_cause(
+      old self,
+      old @troop.monkeys[who],
+      @troop.monkeys[who],
+      before.monkeys[who + 1..],
+    )
     prove identical(@troop.monkeys[who + 1..], before.monkeys[who + 1..])
     prove identical(@troop.monkeys[who], after_turn(old self, who, before.monkeys[who + 1..]))
     prove every i in who + 1..@troop.monkeys.size {

@@ -1,3 +1,4 @@
+import random
 import ./players { dash_to_best_seat, hold, lure }
 
 fn top_elder(round: Round) -> Int { round.troop.monkeys.size - 1 }
@@ -100,4 +101,29 @@ test "an attentive player can win the seat in a crowded spring, but can't keep i
   var round = Round(each(5, 8))
   players.play_attentively(edit round)
   expect 10 * ticks_a_second < round.score() < 70 * ticks_a_second
+}
+
+// The proof that an elder leaves a seat only with cause is about one who's settled in it.
+test "however she barges about, everyone stays in the water, and each sitter is settled" {
+  set_time_limit(120s)
+  number = each(1, 8, 9998)
+  var round = Round(number), rng = random.new(number), seats_lost = 0
+  lure(edit round, 38.0)
+  while not round.is_over() {
+    (target, seat) = (rng.between(1, top_elder(round)), rng.below(round.pool.seats.size))
+    is_barging = rng.chance(0.5)
+    for _ in 0..120 {
+      before = copy round.troop.monkeys
+      round.advance(if is_barging { before[target].position } else { round.pool.seats[seat] })
+      for who, monkey in round.troop.monkeys {
+        expect round.pool.shore.extent(monkey.position) < 1.0
+        if before[who].seat is not none and monkey.seat is none { seats_lost += 1 }
+        place = round.pool.seats[monkey.seat else continue]
+        expect monkey.position.distance_to(place) <= 28.0
+        expect monkey.position.distance_to(grid.cell_at(place).center()) < monkey.character.reach
+      }
+    }
+  }
+
+  expect seats_lost > 5
 }

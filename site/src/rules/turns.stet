@@ -1,10 +1,12 @@
 // What the claims about a tick say. None of this is run: `Round.advance` is proved to keep it.
 import ./feeling { feel_alike }
-import ./grid
+import ./grid { Cell }
+import ./pool { Pool }
 import ./round { Round }
 import ./swimming { is_beside }
 import ./troop { Monkey, Troop }
 import ./vector { Vector }
+import ./water { Water }
 
 // A monkey as her turn finds her, once her seniors have had theirs.
 pub spec fn made_way(monkey: Monkey, seniors: [Monkey]) -> Monkey {
@@ -57,6 +59,32 @@ pub spec fn sat_from_beside(before: Round, after: Troop) -> Bool {
       0 <= seat < before.pool.seats.size
         and is_beside(before.troop.monkeys[who], before.pool.seats[seat])
     }
+  }
+}
+
+// An elder who's settled in a seat has it after the tick too, unless a monkey of strictly higher
+// rank now does, or she could feel warmer water than her own.
+pub spec fn left_with_cause(before: Round, after: Troop) -> Bool {
+  after.monkeys.size == before.troop.monkeys.size and every who in 1..after.monkeys.size {
+    had_cause(before, before.troop.monkeys[who], after.monkeys[who], after.monkeys[who + 1..])
+  }
+}
+
+pub spec fn had_cause(before: Round, was: Monkey, now: Monkey, seniors: [Monkey]) -> Bool {
+  is_outranked = any senior in seniors { senior.seat == was.seat and senior.rank > was.rank }
+  if is_settled(was, before.pool) {
+    now.seat == was.seat or is_outranked or feels_warmer_water(was, before.water)
+  }
+}
+
+pub spec fn is_settled(monkey: Monkey, pool: Pool) -> Bool {
+  seat = monkey.seat else return false
+  feeling.feels_own_seat(monkey, pool) and is_beside(monkey, pool.seats[seat])
+}
+
+pub spec fn feels_warmer_water(monkey: Monkey, water: Water) -> Bool {
+  any cell: Cell {
+    feeling.is_nearby(monkey, cell) and water.at(cell) > water.at(grid.cell_at(monkey.position))
   }
 }
 
