@@ -40,8 +40,17 @@ pub type Round {
   pub readonly tick: Int = -warm_up_ticks,
   pub readonly churn: F64 = 0.0,
 }
+  // However the water is stirred, the best seat stays the best seat, and ranks stay as they are.
+  claim every pub method {
+    identical(@pool, old @pool)
+      and @best_seat == old @best_seat
+      and turns.keeps_ranks(old @troop, @troop)
+  }
 
 pub fn Round.new(number: SpringNumber) -> Round {
+  claim result.tick == 0 and result.score() == 0
+  claim has_warmest_seat_as_best(result)
+
   spring = Pool(number)
   var round = Round { pool: spring, water: Water(), currents: Currents(spring) }
   while round.tick < 0 { round.move_water() }
@@ -49,8 +58,17 @@ pub fn Round.new(number: SpringNumber) -> Round {
   round
 }
 
+pub spec fn has_warmest_seat_as_best(round: Round) -> Bool {
+  best = round.pool.seats.get(round.best_seat) else return false
+  every seat in round.pool.seats {
+    round.water.at(grid.cell_at(seat)) <= round.water.at(grid.cell_at(best))
+  }
+}
+
 // The elders take the warmest seats in order of rank, and the youngster is left in the cold middle.
 fn Round.seat_troop(edit self) {
+  claim has_warmest_seat_as_best(self)
+
   warmest_first = List
     .filled_by(@pool.seats.size, seat => seat)
     .sorted_by(seat => -@water.at(grid.cell_at(@pool.seats[seat])))
@@ -76,7 +94,13 @@ pub fn Round.is_over(self) -> Bool { @tick >= round_ticks }
 
 // `aim` is where the player is leading the youngster, if anywhere.
 pub fn Round.advance(edit self, aim: Vector?) {
-  claim if old @is_over() { identical(self, old self) }
+  // A round is 2,700 ticks long, and nothing changes after that.
+  claim if old @tick >= 2700 { identical(self, old self) } else { @tick == old @tick + 1 }
+
+  // Heat comes in only at the vents.
+  claim before Water.feed(vent: place) {
+    any vent in old @pool.vents { identical(vent.place, place) }
+  }
 
   // She scores one for each tick that she ends in the best seat, and for no other.
   claim if not old @is_over() {
@@ -87,7 +111,6 @@ pub fn Round.advance(edit self, aim: Vector?) {
   claim if not old @is_over() { elders_took_turns(old self, @troop) }
   claim if not old @is_over() { turns.youngster_took_turn(old self, @troop, aim) }
 
-  claim turns.keeps_ranks(old @troop, @troop)
   claim if not old @is_over() { turns.sat_from_beside(old self, @troop) }
   claim if not old @is_over() { turns.left_with_cause(old self, @troop) }
 

@@ -19,6 +19,7 @@ const splash_radius = 66.0
 // The wake is the pocket of water that travels with the swimmer.
 pub type Water { pub readonly cells: List<Warmth>, pub readonly wake: Warmth }
   claim @cells.size == cell_count
+  claim every method except [feed] { adds_no_heat(old self, self) }
 
 pub spec fn Water.is_no_hotter_than(self, limit: Int) -> Bool {
   @wake <= limit and every warmth in @cells { warmth <= limit }
@@ -49,8 +50,6 @@ pub fn Water.feed(edit self, vent: Vector, radius: F64, strength: F64) {
 
 // Carries the heat along. `travel` gives how far the water in a cell has just moved.
 pub fn Water.flow(edit self, travel: fn(Cell) -> Vector) {
-  claim adds_no_heat(old self, self)
-
   @cells = List.filled_by(cell_count, index => {
     cell = grid.nth_cell(index)
     @between_cells(cell.center() - travel(cell))
@@ -74,8 +73,6 @@ fn Water.between_cells(self, place: Vector) -> Warmth {
 
 // Each cell shares some heat with its neighbors, and loses some to the winter air.
 pub fn Water.settle(edit self) {
-  claim adds_no_heat(old self, self)
-
   @cells = List.filled_by(cell_count, index => {
     cell = grid.nth_cell(index)
     blend(blend(@at(cell), @around(cell, 1), spreading), 0, cooling)
@@ -97,8 +94,6 @@ fn Water.around(self, cell: Cell, gap: u8) -> Warmth {
 
 // A swimmer passes through. `churn` runs from 0 for a glide to 1 for a wild splash.
 pub fn Water.stir(edit self, swimmer: Vector, churn: F64) {
-  claim adds_no_heat(old self, self)
-
   beneath = @at(grid.cell_at(swimmer))
   gathered = blend(@wake, max(@wake, beneath), gathering)
   @wake = blend(gathered, 0, share(calm_loss + churned_loss * churn))
@@ -107,8 +102,6 @@ pub fn Water.stir(edit self, swimmer: Vector, churn: F64) {
 }
 
 fn Water.lay_ribbon(edit self, swimmer: Vector, strength: F64) {
-  claim adds_no_heat(old self, self)
-
   for touched in grid.patch(swimmer, ribbon_radius) {
     here = @at(touched.cell)
     portion = share(0.5 * strength * touched.weight)
@@ -118,8 +111,6 @@ fn Water.lay_ribbon(edit self, swimmer: Vector, strength: F64) {
 
 // Mixes the water near the swimmer with water from further off.
 fn Water.splash(edit self, swimmer: Vector, churn: F64) {
-  claim adds_no_heat(old self, self)
-
   for touched in grid.patch(swimmer, splash_radius) {
     cell = touched.cell
     portion = share(0.4 * churn * touched.weight)
