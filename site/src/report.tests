@@ -1,9 +1,12 @@
-import test_tabs { css, role, wait }
+import test_tabs { BrowserTab, css, role, wait }
 import ./browsing { color_at, gauge, point_at, start }
+import ./paint/fixtures
 import ./paint/ramp
 import ./rules/grid
 import ./rules/pool { Pool }
 import ./rules/round { Round }
+import ./rules/shore { middle }
+import ./rules/vector { Vector }
 
 with test_tabs
 
@@ -93,4 +96,39 @@ test "a round that falls short of another tab's record isn't called her best, an
   expect not tab.is_visible("Your best here yet")
   expect tab.texts(css(".spring small")) == ["best 80.0 s"]
   expect tab.stored(:local, "records") == records
+}
+
+// How red the picture is at each pixel along a level line.
+fn reds_along(tab: BrowserTab, from: Vector, length: Int) -> List<Int> {
+  List.filled_by(length, step => color_at(tab, from + Vector { x: F64(step) }).r)
+}
+
+fn count_dots(reds: [Int]) -> Int {
+  List.filled_by(reds.size - 1, i => reds[i] < 100 and reds[i + 1] >= 100).count(it => it)
+}
+
+test "the heat map has her splashes dotted, her glides solid, and a tag on each seat" {
+  set_time_limit(5m)
+  tab = start()
+
+  // She sets off at a sprint, slows to a glide as she nears the pointer, and stays there.
+  point_at(tab, middle + Vector { x: 250.0 })
+  wait(91s)
+
+  // 45 units have room for six dots, with dark water between them.
+  splash = reds_along(tab, middle + Vector { x: 64.0 }, 45)
+  expect splash.count(red => red < 40) > 20
+  expect 5 <= count_dots(splash) <= 7
+
+  // A dot on top of the line would be brighter than the rest of it.
+  glide = reds_along(tab, middle + Vector { x: 224.0 }, 20)
+  expect glide.all(red => red > 190 and (red - glide[0]).abs() <= 4)
+
+  // This looks at each tag just above its letters.
+  for seat, place in Pool(1).seats {
+    tag = color_at(tab, place + Vector { y: -7.0 })
+    is_gold = "#{tag.r.hex(2)}{tag.g.hex(2)}{tag.b.hex(2)}" == fixtures.gold
+    is_dark = tag.r < 65 and tag.g < 65 and tag.b < 65
+    expect if seat == 0 { is_gold } else { is_dark }
+  }
 }

@@ -33,6 +33,16 @@ fn trace_strokes(pen: Pen, entries: [Entry], is_gliding: Bool) {
 
 // Each seat is marked with its mean temperature.
 pub fn paint_seats(pen: Pen, round: Round, size: F64) {
+  // The tags go to the seats in turn, each with its own seat's figure, and only the best is gold.
+  claim labels.paint_tag.calls.size == round.pool.seats.size
+  claim before labels.paint_tag(_, center, words, _, is_gold) {
+    seat = labels.paint_tag.calls.size
+    seat < round.pool.seats.size
+      and identical(center, round.pool.seats[seat])
+      and words == wording.degrees(round.mean_warmth(seat))
+      and is_gold == (seat == round.best_seat)
+  }
+
   for seat, place in round.pool.seats {
     words = wording.degrees(round.mean_warmth(seat))
     if seat == round.best_seat { ring(pen, place, 2.0 * size + 6.0, gold, 3.0) }

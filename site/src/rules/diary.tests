@@ -15,6 +15,20 @@ test "each monkey's time is added up, and an empty seat counts for nobody" {
     == [(2, 0, 2), (0, 3, 3), (2, 6, 1), (2, 8, 1), (0, 9, 1)]
 }
 
+type Holder = Int where 0 <= it <= 2
+
+test "the timeline's spells cover just the ticks that each monkey had the seat" (
+  holders: List<Holder?>,
+) {
+  spells = diary_of(holders.map(holder => holder.map(who => Int(who)))).spells()
+  for tick, holder in holders {
+    covering = spells.filter(spell => spell.start <= tick < spell.start + spell.ticks)
+    expect covering.size <= 1 and covering.first()?.holder == holder.map(who => Int(who))
+  }
+
+  expect spells.sum(spell => spell.ticks) == holders.count(holder => holder is not none)
+}
+
 test "the heat map is the mean over the round, and not its last moment" {
   place = Vector { x: 63.0, y: 33.0 }
   var hot = Water(), diary = Diary()

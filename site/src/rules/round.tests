@@ -127,3 +127,27 @@ test "however she barges about, everyone stays in the water, and each sitter is 
 
   expect seats_lost > 5
 }
+
+test "each seat's figure on the heat map is its own mean, to a fiftieth of a degree" {
+  set_time_limit(120s)
+  var round = Round(5), totals = List.filled(round.pool.seats.size, 0)
+  while not round.is_over() {
+    // She visits each seat in turn, and her wake warms it.
+    round.advance(round.pool.seats[round.tick / 250])
+    for seat, place in round.pool.seats { totals[seat] += round.water.at(grid.cell_at(place)) }
+  }
+
+  for seat, total in totals { expect (round.mean_warmth(seat) - total / 2700).abs() < 200 }
+}
+
+test "the diary has where she was at each tick, and whether she was gliding" {
+  var round = Round(1)
+  for (lead, is_gliding) in [(40.0, true), (200.0, false), (-40.0, true)] {
+    for _ in 0..25 {
+      round.advance(round.youngster().position + Vector { x: lead })
+    }
+
+    expect round.diary.entries.last()
+      == Entry { holder: 2, place: round.youngster().position, is_gliding }
+  }
+}
