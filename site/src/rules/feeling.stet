@@ -72,7 +72,6 @@ fn can_feel(monkey: Monkey, cell: Cell) -> Bool {
 // Where the monkey would like to be, or none if nowhere tempts her.
 pub fn wish(monkey: Monkey, seniors: [Monkey], pool: Pool, water: Water) -> Spot? {
   claim if result is some(spot) { is_nearby(monkey, grid.cell_at(spot.place)) }
-
   claim if result is some(spot) { is_open_to_her(spot, seniors, pool) }
 
   // She only swims to open water, or leaves her seat, for somewhere warmer than where she is.
@@ -140,12 +139,16 @@ pub proof fn far_water_is_ignored(
   require feel_alike(monkey, one, other)
   claim identical(wish(monkey, seniors, pool, one), wish(monkey, seniors, pool, other))
 
+  // She reads the water only where she is and at these spots, which are all nearby.
   spots = spots_in_reach(monkey, seniors, pool)
   alike_at(monkey, one, other, grid.cell_at(monkey.position))
+
+  // So each spot feels the same in both.
   prove every i in 0..spots.size { identical(feel(spots, one)[i], feel(spots, other)[i]) } by {
     alike_at(monkey, one, other, grid.cell_at(spots[i].place))
   }
 
+  // And her choice is made from those alone.
   prove identical(feel(spots, one), feel(spots, other))
 }
 

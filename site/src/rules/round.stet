@@ -111,6 +111,7 @@ pub fn Round.advance(edit self, aim: Vector?) {
   claim if not old @is_over() { elders_took_turns(old self, @troop) }
   claim if not old @is_over() { turns.youngster_took_turn(old self, @troop, aim) }
 
+  // A seat is taken only from beside it, and an elder leaves hers only with cause.
   claim if not old @is_over() { turns.sat_from_beside(old self, @troop) }
   claim if not old @is_over() { turns.left_with_cause(old self, @troop) }
 
@@ -130,6 +131,7 @@ fn Round.move_elders(edit self) {
   claim turns.left_with_cause(old self, @troop)
 
   for who in reverse 1..@troop.monkeys.size {
+    // Those from `who` up have had their turns, and the rest have only made way for them.
     invariant identical(self, Round { ..old self, troop: @troop })
     invariant @troop.monkeys.size == old @troop.monkeys.size
     invariant every i, monkey in @troop.monkeys {

@@ -65,20 +65,11 @@ fn toward(elder: Monkey, place: Vector) -> Vector {
     }
   }
 
+  // The scale is at most her pace over this length, and both are in a modest range.
   spec length = (way * 3.0).length()
-  spec scale = min(length, elder.character.pace) / length
   prove 54.0 <= elder.character.pace <= 270.0
   prove if is_in_picture(place) and is_in_picture(elder.position) and way.length() >= 1.0 {
-    way.x.abs() <= 865.0 and way.y.abs() <= 721.0 and way.x * way.x + way.y * way.y >= 0.99
-  }
-
-  prove if is_in_picture(place) and is_in_picture(elder.position) and way.length() >= 1.0 {
     1.0 <= length <= 4000.0
-  }
-
-  prove if 1.0 <= length <= 4000.0 { 0.01 <= scale <= 1.01 }
-  prove if 1.0 <= length <= 4000.0 {
-    identical((way * 3.0).at_most(elder.character.pace), way * 3.0 * scale)
   }
 
   ((place - elder.position) * 3.0).at_most(elder.character.pace)

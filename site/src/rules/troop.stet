@@ -138,8 +138,6 @@ fn Monkey.clear_of(self, seniors: [Monkey], place: Vector) -> Vector {
 
   var position = place
   for senior in seniors {
-    invariant if is_clear_of(self, seniors, place) { identical(position, place) }
-
     room = (senior.character.size + @character.size) * elbow_room
     away = position - senior.position
     prove 20.0 <= senior.character.size <= 32.0 and 20.0 <= @character.size <= 32.0

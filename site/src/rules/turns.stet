@@ -115,6 +115,5 @@ pub proof fn juniors_and_far_water_move_no_elder(
     elder = made_way(one.troop.monkeys[who], seniors)
     feeling.far_water_is_ignored(elder, seniors, one.pool, one.water, other.water)
     prove identical(after_turn(one, who, seniors), after_turn(other, who, seniors))
-    prove identical(one_after.monkeys[who], other_after.monkeys[who])
   }
 }
