@@ -132,3 +132,15 @@ test "the heat map has her splashes dotted, her glides solid, and a tag on each 
     expect if seat == 0 { is_gold } else { is_dark }
   }
 }
+
+test "a record goes under the spring that was played, and the first spring follows the last" {
+  set_time_limit(5m)
+  tab = browsing.open("/?spring=9999")
+  tab.store(:local, "records", `{"best_scores":[[2,30]]}`)
+  tab.click("Start paddling")
+  point_at(tab, middle)
+  wait(91s)
+  expect tab.stored(:local, "records") == `{"best_scores":[[2,30],[9999,0]]}`
+  tab.click("Next spring")
+  expect tab.texts(css(".spring")) == ["Spring 1"] and tab.address() == "/?spring=1"
+}

@@ -9,6 +9,13 @@ import ./pen { Pen, disc, ring, stroke }
 
 // An elder's reach fades in as the youngster comes near it.
 pub fn paint_reaches(pen: Pen, round: Round) {
+  // The player judges what an elder can feel by her ring.
+  claim before ring(_, center, radius, _, _) {
+    any elder in round.troop.monkeys {
+      identical(center, elder.position) and radius == elder.character.reach
+    }
+  }
+
   pen.set_line_dash([2.0, 7.0])
   for elder in round.troop.monkeys[1..] {
     gap = elder.position.distance_to(round.youngster().position) - elder.character.reach
