@@ -28,38 +28,72 @@ It's written in Stet, whose pages are experimental. This one has been tried only
 
 ## The rules that it keeps
 
-These are proved:
+Distances are in the units of the picture, which is 864 by 720, and a cell of water is 6 by 6.
 
-- **No two monkeys share a rank,** or a seat (`Troop`).
+### Proved
+
+- **No two monkeys share a rank,** or a seat, and no rank ever changes (`Troop`).
 - **A monkey is turned out of a seat only by one of strictly higher rank,** who then sits in it. A
-  senior who tries a junior's seat, or an empty one, always gets it (`Troop.make`).
-- **A junior never pushes a senior aside.** No move of hers changes a senior's place or seat
-  (`Troop.make`, `Round.paddle`). That a swimmer is nudged only by her seniors is only tested.
-- **An elder chooses from the water that she can feel.** However the water beyond her reach is
-  changed, her choice is the same. What she chooses is within reach, and unless it's a seat to rest
-  in, it's warmer than where she is (`feeling.wish`). That she's tempted at all, and that she then
-  swims to what she chose, is only tested.
+  senior who tries a junior's seat, or an empty one, always gets it (`Troop.make`). Whoever ends a
+  tick in a seat began it within 28 units of that seat (`Round.advance`).
+- **An elder who's at her seat keeps it,** unless a senior takes it or she can feel warmer water
+  (`Round.advance`). That a sitter is always at her seat, and when Mame gets up, are only tested.
+- **A junior never pushes a senior aside.** In a tick, each monkey makes her own move, and only her
+  seniors can alter it (`Round.advance`). A swimmer who touches none of them isn't nudged
+  (`Monkey.after`). How far a nudge takes her is only tested.
+- **Elders choose from the water that they can feel nearby.** An elder ends a tick in the same place
+  and seat wherever her juniors are, wherever the player is pointing, and however warm the water is
+  beyond her reach and her seniors' (`turns.stet`). Nearby means her own cell and those whose
+  middles are within her reach, which is never more than 23 cells across or down
+  (`feeling.is_nearby`).
+- **What she chooses** is nearby, and unless it's a seat to rest in, it's warmer than where she is.
+  She's tempted if any spot that she feels is more than 0.04 °C warmer, and if she picks open water,
+  it's the warmest of them (`feeling.wish`). That those spots are close enough together to find a
+  ribbon, and how she weighs a seat's comfort, are only tested.
+- **Where she goes.** She steers straight for what she chose, and sits once she's beside the seat.
+  With no wish she steers with the current, and if she's at rest in still water, she stays where she
+  is (`swimming.elder_move`). Turning that steering into motion (`swimming.swim`) is otherwise only
+  tested: she arrives, keeps to her pace and stays in the water. So are the currents themselves.
 - **Stirring never makes any water hotter than the vents.** No temperature can pass theirs
-  (`Warmth`), and strokes, currents and cooling never even raise the hottest water in the pool
-  (`Water.stir`, `Water.flow`, `Water.settle`).
-- **Her score** goes up by one for each tick that she ends in the best seat, and for no other
-  (`Round.advance`). A worse round never lowers a record (`Records.add`).
+  (`Warmth`). Strokes, currents and cooling never even raise the hottest water in the pool
+  (`Water`), and during a round heat is let in only around a vent (`Round.advance`). That includes
+  the faint seep around the great vent, which spans the pool.
+- **The best seat** is the warmest when the round begins (`Round.new`), and stays the best seat.
+- **Her score** starts at 0, and goes up by one for each tick that she ends in the best seat, and
+  for no other. A round stops after 2,700 ticks (`Round.advance`). That those take 90 seconds is
+  only tested.
+- **A record** is never lowered, and a round is her best yet just when it scores something and beats
+  the record (`Records.add`). That the page saves it, and says so, is only tested.
+- **On the canvas,** each seat's tag on the heat map is given that seat's own figure, and only the
+  best seat's is gold (`chart.paint_seats`). A dotted ring around a monkey is given her reach as its
+  radius (`cues.paint_reaches`). These two stop at the calls that paint, and that a seat's figure is
+  its mean is only tested.
 
-These are only tested:
+The proofs about the rules are about calls that return, and don't rule out a panic, except in
+`water.stet` and `warmth.stet`. Elsewhere, an index or a sum that isn't proved safe is checked at
+run time. So is a saved score, which has to be from 0 to 2,700 ticks when it's read.
 
+### Only tested
+
+- A number always gives the same spring. The layouts of all 9,999 are compared with the first
+  release's, as are the starting seats and temperatures of three, and spring 42 on the page. How a
+  round then plays isn't pinned, so retuning the game would change what a record is worth.
 - A glide carries heat far and lures an elder away, and a sprint does neither.
 - Left in peace, the top elder keeps the best seat, and a scripted player can win it from her. Both
   are tried on a few springs, so nothing promises that every spring can be won.
 - In all 9,999 springs, the seats and vents are in the water and clear of each other.
 - The controls, the clock, the hints, the saved records, and what the page shows. Page tests read
-  back its figures, and sample the colors of the water, the monkeys and the heat map.
+  back its figures, and sample the colors of the water, the monkeys and the heat map, where her
+  glides have to be solid and her splashes dotted.
 
-Nothing checks how the chimes sound, or the snow, steam and signs, which were only looked at.
+Nothing checks how the chimes sound, or reads back the letters on the canvas. Those, and the snow,
+steam and signs, were only looked at.
 
 ## The code
 
 - site/src/rules/ is the game, with no vars or views. `round.stet` runs a tick: the elders choose
   (`feeling`), everyone moves (`swimming`, `troop`), and the heat follows (`currents`, `water`).
+  `turns.stet` spells out what's proved about a tick.
 - site/src/paint/ draws it.
 - site/src/ has the state (`game`, `controls`, `sound`) and the views.
 
