@@ -41,9 +41,10 @@ Distances are in the units of the picture, which is 864 by 720, and a cell of wa
 - **A junior never pushes a senior aside.** In a tick, each monkey makes her own move, and only her
   seniors can alter it (`Round.advance`). A swimmer who touches none of them isn't nudged
   (`Monkey.after`). How far a nudge takes her is only tested.
-- **Elders choose from the water that they can feel nearby.** An elder ends a tick in the same place
-  and seat wherever her juniors are, wherever the player is pointing, and however warm the water is
-  beyond her reach and her seniors' (`turns.stet`). Nearby means her own cell and those whose
+- **Elders choose from the water that they can feel nearby.** Given the same currents, an elder ends
+  a tick in the same place and seat wherever her juniors are, wherever the player is pointing, and
+  however warm the water is beyond her reach and her seniors' (`turns.stet`). Mame's heat and eddies
+  still move her on later ticks, which is the game. Nearby means her own cell and those whose
   middles are within her reach, which is never more than 23 cells across or down
   (`feeling.is_nearby`).
 - **What she chooses** is nearby, and unless it's a seat to rest in, it's warmer than where she is.
@@ -51,8 +52,8 @@ Distances are in the units of the picture, which is 864 by 720, and a cell of wa
   it's the warmest of them (`feeling.wish`). That those spots are close enough together to find a
   ribbon, and how she weighs a seat's comfort, are only tested.
 - **Where she goes.** She steers straight for what she chose, and sits once she's beside the seat.
-  With no wish she steers with the current, and if she's at rest in still water, she stays where she
-  is (`swimming.elder_move`). Turning that steering into motion (`swimming.swim`) is otherwise only
+  With no wish she steers with the current, and if she's at rest in still water, she makes no move
+  (`swimming.elder_move`). Turning that steering into motion (`swimming.swim`) is otherwise only
   tested: she arrives, keeps to her pace and stays in the water. So are the currents themselves.
 - **Stirring never makes any water hotter than the vents.** No temperature can pass theirs
   (`Warmth`). Strokes, currents and cooling never even raise the hottest water in the pool
