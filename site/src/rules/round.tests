@@ -65,6 +65,23 @@ test "the same route at a sprint lures nobody away" {
   expect round.holder() == top_elder(round)
 }
 
+test "leaning on the top elder with a hot wake doesn't get her the seat from under him" {
+  set_time_limit(120s)
+  var round = Round(1), has_got_up = false
+  (vent, seat) = (round.pool.vents[0].place, round.pool.seats[round.best_seat])
+  players.swim_to(edit round, vent, 120.0)
+  hold(edit round, vent, 25)
+  for _ in 0..5 * ticks_a_second {
+    was_his = round.holder() == top_elder(round)
+    way = seat - round.youngster().position
+    round.advance(round.youngster().position + way.with_length(min(way.length() + 25.0, 58.0)))
+    if round.holder() != top_elder(round) { has_got_up = true }
+    if was_his { expect round.holder() != 0 }
+  }
+
+  expect has_got_up
+}
+
 test "with nobody leading her, the youngster drifts into warmer water" {
   var round = Round(1)
   beside_plume = round.pool.seats[0] + (shore.middle - round.pool.seats[0]).with_length(90.0)
