@@ -24,6 +24,12 @@ pub fn lure(edit round: Round, lead: F64) {
   swim_to(edit round, shore.middle + (shore.middle - seat) * 0.7, lead)
 }
 
+// The aim that presses her into a seat, against whoever is in it, without a splash.
+pub fn leaning_on(round: Round, seat: Int) -> Vector {
+  way = round.pool.seats[seat] - round.youngster().position
+  round.youngster().position + way.with_length(min(way.length() + 25.0, 58.0))
+}
+
 pub fn dash_to_best_seat(edit round: Round) {
   seat = round.pool.seats[round.best_seat]
   for _ in 0..75 { round.advance(seat) }

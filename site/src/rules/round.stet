@@ -115,6 +115,9 @@ pub fn Round.advance(edit self, aim: Vector?) {
   claim if not old @is_over() { turns.sat_from_beside(old self, @troop) }
   claim if not old @is_over() { turns.left_with_cause(old self, @troop) }
 
+  // Nobody takes a seat from under a senior.
+  claim if not old @is_over() { turns.waited_for_seniors(old self, @troop) }
+
   if @is_over() { return }
 
   @move_elders()

@@ -68,18 +68,38 @@ test "the same route at a sprint lures nobody away" {
 test "leaning on the top elder with a hot wake doesn't get her the seat from under him" {
   set_time_limit(120s)
   var round = Round(1), has_got_up = false
-  (vent, seat) = (round.pool.vents[0].place, round.pool.seats[round.best_seat])
+  vent = round.pool.vents[0].place
   players.swim_to(edit round, vent, 120.0)
   hold(edit round, vent, 25)
   for _ in 0..5 * ticks_a_second {
     was_his = round.holder() == top_elder(round)
-    way = seat - round.youngster().position
-    round.advance(round.youngster().position + way.with_length(min(way.length() + 25.0, 58.0)))
+    round.advance(players.leaning_on(round, round.best_seat))
     if round.holder() != top_elder(round) { has_got_up = true }
     if was_his { expect round.holder() != 0 }
   }
 
   expect has_got_up
+}
+
+test "whoever she leans on, no seat passes straight from a monkey to her junior" {
+  set_time_limit(120s)
+  number = each(4, 13, 9998)
+  var round = Round(number), rng = random.new(number), seats_left = 0
+  while not round.is_over() {
+    players.swim_to(edit round, round.pool.vents[0].place, 120.0)
+    hold(edit round, round.pool.vents[0].place, 25)
+    target = round.troop.monkeys[rng.between(1, top_elder(round))].seat else round.best_seat
+    for _ in 0..10 * ticks_a_second {
+      before = copy round.troop.monkeys
+      round.advance(players.leaning_on(round, target))
+      for who, was in before {
+        sitter = round.troop.sitter(was.seat else continue)
+        if sitter is some(next) { expect next >= who } else { seats_left += 1 }
+      }
+    }
+  }
+
+  expect seats_left > 5
 }
 
 test "with nobody leading her, the youngster drifts into warmer water" {

@@ -62,6 +62,19 @@ pub spec fn sat_from_beside(before: Round, after: Troop) -> Bool {
   }
 }
 
+// Whoever climbs into a seat finds no senior at it, not even one who has just got up.
+pub spec fn waited_for_seniors(before: Round, after: Troop) -> Bool {
+  after.monkeys.size == before.troop.monkeys.size and every who, now in after.monkeys {
+    waited(before.troop.monkeys[who], now, after.monkeys[who + 1..], before.pool)
+  }
+}
+
+pub spec fn waited(was: Monkey, now: Monkey, seniors: [Monkey], pool: Pool) -> Bool {
+  seat = now.seat else return true
+  place = pool.seats.get(seat) else return false
+  was.seat == seat or every senior in seniors { not is_beside(senior, place) }
+}
+
 // An elder who's settled in a seat has it after the tick too, unless a monkey of strictly higher
 // rank now does, or she could feel warmer water than her own.
 pub spec fn left_with_cause(before: Round, after: Troop) -> Bool {
