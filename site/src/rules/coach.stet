@@ -32,7 +32,9 @@ pub fn hint(round: Round) -> Hint {
       if round.water.wake < tempting_wake { :fill_wake } else { :pass_by(elder) }
     }
     none => {
-      if rival is some(elder) and round.water.wake > spent_wake {
+      seat = round.pool.seats[round.best_seat]
+      is_open = round.youngster().may_sit(round.best_seat, seat, round.troop.seniors_of(0))
+      if rival is some(elder) and (round.water.wake > spent_wake or not is_open) {
         return :lead_away(elder.character)
       }
 

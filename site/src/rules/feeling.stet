@@ -72,7 +72,7 @@ fn can_feel(monkey: Monkey, cell: Cell) -> Bool {
 // Where the monkey would like to be, or none if nowhere tempts her.
 pub fn wish(monkey: Monkey, seniors: [Monkey], pool: Pool, water: Water) -> Spot? {
   claim if result is some(spot) { is_nearby(monkey, grid.cell_at(spot.place)) }
-  claim if result is some(spot) { is_open_to_her(spot, seniors, pool) }
+  claim if result is some(spot) { is_open_to_her(monkey, spot, seniors, pool) }
 
   // She only swims to open water, or leaves her seat, for somewhere warmer than where she is.
   claim if result is some(spot) {
@@ -105,11 +105,12 @@ pub fn wish(monkey: Monkey, seniors: [Monkey], pool: Pool, water: Water) -> Spot
   )
 }
 
-// A spot that's a seat is where that seat really is, and no senior is in it.
-pub spec fn is_open_to_her(spot: Spot, seniors: [Monkey], pool: Pool) -> Bool {
+// A spot that's a seat is where that seat really is, and no senior is in it or in her way.
+pub spec fn is_open_to_her(monkey: Monkey, spot: Spot, seniors: [Monkey], pool: Pool) -> Bool {
   seat = spot.seat else return true
   0 <= seat < pool.seats.size
     and identical(spot.place, pool.seats[seat])
+    and monkey.may_sit(seat, spot.place, seniors)
     and every senior in seniors { senior.seat != seat }
 }
 
@@ -159,9 +160,9 @@ proof fn alike_at(monkey: Monkey, one: Water, other: Water, cell: Cell) {
 
 fn spots_in_reach(monkey: Monkey, seniors: [Monkey], pool: Pool) -> List<Spot> {
   claim every spot in result { is_nearby(monkey, grid.cell_at(spot.place)) }
-  claim every spot in result { is_open_to_her(spot, seniors, pool) }
+  claim every spot in result { is_open_to_her(monkey, spot, seniors, pool) }
   claim every seat, place in pool.seats {
-    if is_nearby(monkey, grid.cell_at(place)) and not is_held_by(seniors, seat) {
+    if is_nearby(monkey, grid.cell_at(place)) and monkey.may_sit(seat, place, seniors) {
       any spot in result { spot.seat == seat }
     }
   }
@@ -174,12 +175,12 @@ fn spots_in_reach(monkey: Monkey, seniors: [Monkey], pool: Pool) -> List<Spot> {
 
   for seat, place in pool.seats {
     invariant every earlier in 0..seat {
-      is_held_by(seniors, earlier) or any spot in spots {
+      not monkey.may_sit(earlier, pool.seats[earlier], seniors) or any spot in spots {
         identical(spot, Spot { place: pool.seats[earlier], seat: earlier })
       }
     }
 
-    if not is_held_by(seniors, seat) { spots.push(Spot { place, seat }) }
+    if monkey.may_sit(seat, place, seniors) { spots.push(Spot { place, seat }) }
   }
 
   spots.filter(spot => can_feel(monkey, grid.cell_at(spot.place)))

@@ -1,4 +1,5 @@
 import random
+import ./coach
 import ./players { dash_to_best_seat, hold, lure }
 
 fn top_elder(round: Round) -> Int { round.troop.monkeys.size - 1 }
@@ -100,6 +101,14 @@ test "whoever she leans on, no seat passes straight from a monkey to her junior"
   }
 
   expect seats_left > 5
+}
+
+test "the hint doesn't call the seat free while an elder who has got up is still at it" {
+  (distance, hint) = each((20.0, coach.Hint.lead_away(:kenta)), (40.0, coach.Hint.take_seat))
+  var round = Round(1)
+  place = round.pool.seats[round.best_seat] + Vector { x: distance }
+  round.troop.make(top_elder(round), :swim(place, Vector {}))
+  expect coach.hint(round) == hint
 }
 
 test "with nobody leading her, the youngster drifts into warmer water" {

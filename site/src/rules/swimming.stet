@@ -3,12 +3,9 @@ import ./feeling { Spot }
 import ./pool { Pool, swimming_extent }
 import ./shore { Shore }
 import ./ticks { tick_seconds }
-import ./troop { Monkey, Move, is_held_by }
+import ./troop { Monkey, Move, is_held_by, seat_radius }
 import ./vector { Vector }
 import ./water { Water }
-
-// A monkey who is this close to a seat can climb into it.
-pub const seat_radius = 28.0
 
 // The youngster's speed, for each unit that the pointer leads her by.
 const eagerness = 1.7
@@ -40,9 +37,7 @@ pub fn elder_move(elder: Monkey, wish: Spot?, shore: Shore, current: Vector) -> 
   }
 
   spot = wish else return swim(elder, current, shore)
-  if spot.seat is some(seat) and elder.position.distance_to(spot.place) <= seat_radius {
-    return :sit(seat, spot.place)
-  }
+  if spot.seat is some(seat) and elder.is_at(spot.place) { return :sit(seat, spot.place) }
 
   swim(elder, toward(elder, spot.place), shore)
 }
@@ -92,7 +87,7 @@ pub fn youngster_move(
   }
 
   if pool.seat_near(youngster.position, seat_radius) is some(seat)
-      and not is_held_by(elders, seat) {
+      and youngster.may_sit(seat, pool.seats[seat], elders) {
     place = pool.seats[seat]
     if (aim else place).distance_to(place) <= seat_radius * 1.4 { return :sit(seat, place) }
   }

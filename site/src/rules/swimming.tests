@@ -31,6 +31,7 @@ test "the youngster sits only if she's beside a seat that's free, and isn't bein
   expect not sits(28.1, seat, [])
   expect not sits(27.9, beside_seat(40.0), [])
   expect not sits(27.9, seat, [sitter])
+  expect not sits(27.9, seat, [Monkey { ..sitter, seat: none }])
 }
 
 test "with no wish, an elder goes at the current's speed and in its direction" (

@@ -2,6 +2,9 @@
 import ./cast { Character }
 import ./vector { Vector }
 
+// A monkey who is this close to a seat is at it, and can climb in.
+pub const seat_radius = 28.0
+
 // Two swimmers may overlap a little, as they would when they huddle.
 const elbow_room = 0.9
 
@@ -60,6 +63,15 @@ pub fn is_held_by(seniors: [Monkey], seat: Int) -> Bool {
   seniors.any(senior => senior.seat == seat)
 }
 
+// A senior who gets up hasn't left the seat until she has swum clear of it. But one who only swims
+// by turns nobody out.
+pub fn Monkey.may_sit(self, seat: Int, place: Vector, seniors: [Monkey]) -> Bool {
+  not is_held_by(seniors, seat)
+    and (@seat == seat or not seniors.any(senior => senior.is_at(place)))
+}
+
+pub fn Monkey.is_at(self, seat: Vector) -> Bool { @position.distance_to(seat) <= seat_radius }
+
 // All that a monkey can do in a tick. To sit is to settle into the seat at `place`.
 pub type Move = swim(place: Vector, velocity: Vector) | sit(seat: Int, place: Vector)
 
@@ -76,7 +88,7 @@ pub spec fn respects_rank(before: Troop, after: Troop, mover: Int) -> Bool {
   }
 }
 
-// A monkey who tries a senior's seat stays as she was.
+// A monkey who tries a senior's seat, or one that a senior is at, stays as she was.
 pub fn Troop.make(edit self, who: Int, move: Move) {
   require 0 <= who < @monkeys.size
   claim respects_rank(old self, self, who)
@@ -87,9 +99,10 @@ pub fn Troop.make(edit self, who: Int, move: Move) {
   }
 
   claim if move is :swim(_, _) { @monkeys[who].seat is none }
-  claim if move is :sit(seat, _) {
+  claim if move is :sit(seat, place) {
     is_seniors = any other in old @monkeys {
-      other.seat == seat and other.rank > @monkeys[who].rank
+      is_in_the_way = other.is_at(place) and old @monkeys[who].seat != seat
+      other.rank > @monkeys[who].rank and (other.seat == seat or is_in_the_way)
     }
 
     if is_seniors { identical(self, old self) } else { @monkeys[who].seat == seat }
@@ -123,7 +136,7 @@ pub fn Monkey.after(self, move: Move, seniors: [Monkey]) -> Monkey {
 
   match move {
     :swim(place, velocity) => @moved(@clear_of(seniors, place), velocity, none)
-    :sit(seat, _) if is_held_by(seniors, seat) => self
+    :sit(seat, place) if not @may_sit(seat, place, seniors) => self
     :sit(seat, place) => @moved(@position + (place - @position) * 0.2, Vector {}, seat)
   }
 }

@@ -30,6 +30,23 @@ test "the youngest may have a seat once its sitter has swum off" {
   expect seats(troop) == [4, none, none]
 }
 
+test "a seat isn't free until its sitter is more than 28 units from it" {
+  (distance, is_free) = each((0.0, false), (27.9, false), (28.1, true))
+  var troop = three()
+  troop.make(2, :sit(4, ledge))
+  troop.make(2, :swim(ledge + Vector { x: distance }, Vector {}))
+  troop.make(1, :sit(4, ledge))
+  expect (troop.sitter(4) == 1) == is_free
+}
+
+test "a senior who only swims by turns nobody out" {
+  var troop = three()
+  troop.make(0, :sit(4, ledge))
+  troop.make(2, :swim(ledge, Vector {}))
+  troop.make(0, :sit(4, ledge))
+  expect seats(troop) == [4, none, none] and troop.monkeys[0].ticks == 1
+}
+
 test "a junior who swims into a senior is the one who is moved" {
   x = each(490.0, 500.0)
   var troop = three()

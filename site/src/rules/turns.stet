@@ -24,10 +24,28 @@ pub spec fn after_turn(round: Round, who: Int, seniors: [Monkey]) -> Monkey {
       and is_beside(round.troop.monkeys[who], round.pool.seats[seat])
   }
 
+  claim waited(round.troop.monkeys[who], result, seniors, round.pool)
+
   elder = made_way(round.troop.monkeys[who], seniors)
   wish = feeling.wish(elder, seniors, round.pool, round.water)
   current = round.currents.velocity(grid.cell_at(elder.position))
-  elder.after(swimming.elder_move(elder, wish, round.pool.shore, current), seniors)
+  move = swimming.elder_move(elder, wish, round.pool.shore, current)
+
+  // She only tries a seat that she may have, so she's never refused and left as she was.
+  prove if move is :sit(seat, place) {
+    wish is some(spot)
+      and spot.seat == seat
+      and identical(spot.place, place)
+      and is_beside(elder, place)
+  }
+
+  prove if move is :sit(seat, place) {
+    0 <= seat < round.pool.seats.size
+      and identical(place, round.pool.seats[seat])
+      and elder.may_sit(seat, place, seniors)
+  }
+
+  elder.after(move, seniors)
 }
 
 pub spec fn elders_took_turns(before: Round, after: Troop) -> Bool {
