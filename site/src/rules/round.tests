@@ -111,6 +111,25 @@ test "the hint doesn't call the seat free while an elder who has got up is still
   expect coach.hint(round) == hint
 }
 
+// Where Goro floats to in three seconds, in water with no heat to draw him.
+fn goro_floats_to(aim: Vector) -> Vector {
+  var round = Round(1)
+  round.troop = Troop()
+  round.troop.join(:mame, shore.middle + Vector { x: -200.0, y: 40.0 })
+  round.troop.join(:goro, shore.middle)
+  for _ in 0..3 * ticks_a_second {
+    round.water = Water()
+    round.advance(shore.middle + aim)
+  }
+
+  round.troop.monkeys[1].position
+}
+
+test "a dash past an elder, with no heat behind it, doesn't sweep him aside" {
+  undisturbed = goro_floats_to(Vector { x: -200.0, y: 40.0 })
+  expect goro_floats_to(Vector { x: 600.0, y: -60.0 }).distance_to(undisturbed) == 0.0
+}
+
 test "with nobody leading her, the youngster drifts into warmer water" {
   var round = Round(1)
   beside_plume = round.pool.seats[0] + (shore.middle - round.pool.seats[0]).with_length(90.0)
