@@ -119,9 +119,9 @@ pub spec fn feels_warmer_water(monkey: Monkey, water: Water) -> Bool {
   }
 }
 
-// Take two rounds with the same pool and currents, which agree on the elders from `who` up and on
-// the water that's near them. Those elders end the tick alike in both, wherever their juniors are,
-// whatever the player does, and however warm the rest of the water is.
+// Take two rounds with the same pool, which agree on the elders from `who` up and on the warmth
+// that's near them. Those elders end the tick alike in both, wherever their juniors are, however
+// the player has stirred the currents, and however warm the rest of the water is.
 pub proof fn juniors_and_far_water_move_no_elder(
   one: Round,
   one_after: Troop,
@@ -130,7 +130,7 @@ pub proof fn juniors_and_far_water_move_no_elder(
   who: Int,
 ) {
   require elders_took_turns(one, one_after) and elders_took_turns(other, other_after)
-  require identical(one.pool, other.pool) and identical(one.currents, other.currents)
+  require identical(one.pool, other.pool)
   require 1 <= who <= one.troop.monkeys.size and one.troop.monkeys.size == other.troop.monkeys.size
   require every i in who..one.troop.monkeys.size {
     identical(one.troop.monkeys[i], other.troop.monkeys[i])
