@@ -28,9 +28,23 @@ pub type Currents {
 
 pub fn Currents.new(pool: Pool) -> Currents {
   extents = List.filled_by(cell_count, index => pool.shore.extent(grid.nth_cell(index).center()))
-  calm = extents.map(extent => -pool.turning * circling * min(extent * extent, 1.2))
+  calm = List.filled_by(cell_count, index => calm_stream(pool, grid.nth_cell(index).center()))
   openness = extents.map(extent => ((1.0 - extent) * 8.0).clamp(0.0, 1.0))
   Currents { calm, openness, stream: calm }
+}
+
+fn calm_stream(pool: Pool, place: Vector) -> F64 {
+  extent = pool.shore.extent(place)
+  -pool.turning * circling * min(extent * extent, 1.2)
+}
+
+// The velocity of the pool's own circling, without anyone's eddies.
+pub fn calm_velocity(pool: Pool, cell: Cell) -> Vector {
+  (place, across, down) = (cell.center(), Vector { x: cell_size }, Vector { y: cell_size })
+  Vector {
+    x: (calm_stream(pool, place + down) - calm_stream(pool, place - down)) / (2.0 * cell_size),
+    y: (calm_stream(pool, place - across) - calm_stream(pool, place + across)) / (2.0 * cell_size),
+  }
 }
 
 // In units a second.

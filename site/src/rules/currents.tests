@@ -21,3 +21,15 @@ test "a swimmer drags the water after her, and it's calm again later" {
   for _ in 0..300 { currents.advance(1.0 / 30.0) }
   expect currents.velocity(middle) == at_rest
 }
+
+test "the circling that carries an elder is how the water moves when nobody stirs it" (
+  number: pool.SpringNumber,
+  degrees: u16,
+) {
+  spring = Pool(number)
+  currents = Currents(spring)
+  for extent in [0.1, 0.5, 0.95] {
+    cell = grid.cell_at(spring.shore.place(F64(degrees).to_radians(), extent))
+    expect calm_velocity(spring, cell) == currents.velocity(cell)
+  }
+}

@@ -1,6 +1,6 @@
 // One round of the game, a tick at a time.
 import ./cast
-import ./currents { Currents }
+import ./currents { Currents, calm_velocity }
 import ./diary { Diary, Entry }
 import ./feeling
 import ./grid
@@ -128,6 +128,7 @@ pub fn Round.advance(edit self, aim: Vector?) {
 }
 
 // The elders move from the top down, so that each junior makes way for where her seniors now are.
+// The youngster's eddies don't carry them, or she could push them aside.
 fn Round.move_elders(edit self) {
   claim identical(self, Round { ..old self, troop: @troop })
   claim elders_took_turns(old self, @troop)
@@ -154,7 +155,8 @@ fn Round.move_elders(edit self) {
     spec before = @troop
     elder = @troop.monkeys[who]
     wish = feeling.wish(elder, @troop.seniors_of(who), @pool, @water)
-    @troop.make(who, swimming.elder_move(elder, wish, @pool.shore, @current_under(who)))
+    current = calm_velocity(@pool, grid.cell_at(elder.position))
+    @troop.make(who, swimming.elder_move(elder, wish, @pool.shore, current))
     prove if wish is some(spot) and elder.seat is not none and spot.seat != elder.seat {
       turns.feels_warmer_water(old @troop.monkeys[who], @water)
     } by {
@@ -181,10 +183,6 @@ fn Round.move_elders(edit self) {
   }
 }
 
-fn Round.current_under(self, who: Int) -> Vector {
-  @currents.velocity(grid.cell_at(@troop.monkeys[who].position))
-}
-
 // This is all that the player can do.
 fn Round.paddle(edit self, aim: Vector?) {
   claim water.adds_no_heat(old @water, @water)
@@ -194,7 +192,8 @@ fn Round.paddle(edit self, aim: Vector?) {
 
   last_velocity = @youngster().velocity
   elders = @troop.seniors_of(0)
-  move = swimming.youngster_move(@youngster(), elders, aim, @pool, @water, @current_under(0))
+  current = @currents.velocity(grid.cell_at(@youngster().position))
+  move = swimming.youngster_move(@youngster(), elders, aim, @pool, @water, current)
   @troop.make(0, move)
   youngster = @youngster()
   @churn += (swimming.churn(last_velocity, youngster.velocity) - @churn) * 0.25

@@ -21,7 +21,7 @@ pub spec fn is_beside(monkey: Monkey, seat: Vector) -> Bool {
   (across * across + down * down).sqrt() <= 28.0
 }
 
-// An elder with no wish goes with the `current`, which is the velocity of the water that she's in.
+// An elder with no wish goes with the `current`, which is the pool's own circling where she is.
 // She's given the shore and not the pool, so that no vent can draw her from afar.
 pub fn elder_move(elder: Monkey, wish: Spot?, shore: Shore, current: Vector) -> Move {
   // She sits in the seat that she wishes for once she's beside it, and otherwise swims to her wish.

@@ -1,4 +1,5 @@
 // What the claims about a tick say. None of this is run: `Round.advance` is proved to keep it.
+import ./currents { calm_velocity }
 import ./feeling { feel_alike }
 import ./grid { Cell }
 import ./pool { Pool }
@@ -28,7 +29,7 @@ pub spec fn after_turn(round: Round, who: Int, seniors: [Monkey]) -> Monkey {
 
   elder = made_way(round.troop.monkeys[who], seniors)
   wish = feeling.wish(elder, seniors, round.pool, round.water)
-  current = round.currents.velocity(grid.cell_at(elder.position))
+  current = calm_velocity(round.pool, grid.cell_at(elder.position))
   move = swimming.elder_move(elder, wish, round.pool.shore, current)
 
   // She only tries a seat that she may have, so she's never refused and left as she was.
