@@ -13,11 +13,15 @@ pub const commands = [
   shortcuts.Command { id: Command.mute, label: "Mute", keys: "m" },
 ]
 
-var listener = shortcuts.Listener()
+// No command takes two keys in a row, so the listener has nothing to remember.
+fn command_for(event: KeyEvent) -> Command? {
+  if event.repeat { return none }
+  var listener = shortcuts.Listener()
+  listener.press(event, commands)
+}
 
 pub fn press(event: KeyEvent) {
-  if event.repeat { return }
-  command = @listener.press(event, commands) else return
+  command = command_for(event) else return
   match command {
     :pause => toggle_pause()
     :restart => game.restart()

@@ -5,6 +5,11 @@ import ./rules/vector { Vector }
 
 with test_tabs
 
+// A tab's keyboard is always a US one, so this makes the event by hand.
+test "on a Colemak keyboard, the key that steers down doesn't start the round over" {
+  expect command_for(KeyEvent { key: "r", code: "KeyS" }) is none
+}
+
 test "P and the button both pause and resume, but neither starts a round" {
   set_time_limit(120s)
   tab = open("/")
