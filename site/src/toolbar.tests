@@ -10,6 +10,12 @@ test "on a Colemak keyboard, the key that steers down doesn't start the round ov
   expect command_for(KeyEvent { key: "r", code: "KeyS" }) is none
 }
 
+test "in any layout, a key that steers runs no command, and any other goes by its letter" {
+  (command, letter) = (each(commands), each("ABCDEFGHIJKLMNOPQRSTUVWXYZ".bytes))
+  found = command_for(KeyEvent { key: command.keys, code: "Key{Char(letter)}" })
+  expect found == if "WASD".has(letter) { none } else { some(command.id) }
+}
+
 test "P and the button both pause and resume, but neither starts a round" {
   set_time_limit(120s)
   tab = open("/")
