@@ -17,6 +17,8 @@ table direction_of(code: Str) -> Direction? {
   else                   => none
 }
 
+pub fn steers(event: KeyEvent) -> Bool { direction_of(event.code) is not none }
+
 var pointer: Vector? = none
 var held_keys = Set<Text>()
 var is_dashing = false
@@ -43,7 +45,7 @@ pub fn leave(event: PointerEvent) {
 
 pub fn press(event: KeyEvent) {
   @is_dashing = event.shift
-  if direction_of(event.code) is none or event.ctrl or event.meta or event.alt { return }
+  if not steers(event) or event.ctrl or event.meta or event.alt { return }
   event.prevent_default()
   @held_keys.add(event.code)
   @pointer = none

@@ -1,6 +1,7 @@
 // The buttons beside the title, and the keys that do the same.
 import icons { Icon }
 import widgets/shortcuts
+import ./controls
 import ./game
 import ./sound
 import ./springs { SpringButton }
@@ -13,9 +14,12 @@ pub const commands = [
   shortcuts.Command { id: Command.mute, label: "Mute", keys: "m" },
 ]
 
-// No command takes two keys in a row, so the listener has nothing to remember.
+// Some layouts, such as Colemak, have a command's letter on a key that steers. That key only
+// steers.
 fn command_for(event: KeyEvent) -> Command? {
-  if event.repeat { return none }
+  if event.repeat or controls.steers(event) { return none }
+
+  // No command takes two keys in a row, so the listener has nothing to remember.
   var listener = shortcuts.Listener()
   listener.press(event, commands)
 }
