@@ -31,6 +31,16 @@ test "P and the button both pause and resume, but neither starts a round" {
   expect gauge(tab, "clock") == "1:28" and not tab.is_visible("Carry on")
 }
 
+test "P pauses in the middle of a dash" {
+  set_time_limit(120s)
+  tab = start()
+  tab.key_down("shift")
+  tab.key_down("right")
+  wait(600ms)
+  tab.press("p")
+  expect tab.is_visible("Carry on")
+}
+
 test "starting over puts everything back, and forgets a key that was held" {
   set_time_limit(120s)
   tab = start()
