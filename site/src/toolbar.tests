@@ -16,6 +16,17 @@ test "in any layout, a key that steers runs no command, and any other goes by it
   expect found == if "WASD".has(letter) { none } else { some(command.id) }
 }
 
+test "Shift and Caps Lock change no command, and the browser keeps its own keys" {
+  (command, shift, is_capital) = (each(commands), each(false, true), each(false, true))
+  capital = command.keys.upper_ascii()
+  key = if is_capital { capital } else { command.keys }
+  event = KeyEvent { key, code: "Key{capital}", shift }
+  expect command_for(event) == command.id
+  expect command_for(KeyEvent { ..event, ctrl: true }) is none
+  expect command_for(KeyEvent { ..event, meta: true }) is none
+  expect command_for(KeyEvent { ..event, alt: true }) is none
+}
+
 test "P and the button both pause and resume, but neither starts a round" {
   set_time_limit(120s)
   tab = open("/")
