@@ -21,7 +21,9 @@ fn command_for(event: KeyEvent) -> Command? {
 
   // No command takes two keys in a row, so the listener has nothing to remember.
   var listener = shortcuts.Listener()
-  listener.press(event, commands)
+
+  // Shift may be held for a dash.
+  listener.press(KeyEvent { ..event, shift: false }, commands)
 }
 
 pub fn press(event: KeyEvent) {
