@@ -26,3 +26,22 @@ test "in a squarish window, a round begins with the whole pool and the clock in 
   wait(400ms)
   expect is_in_window(tab, canvas(), 720, 620) and is_in_window(tab, css(".gauges"), 720, 620)
 }
+
+test "in any window, and however it's scrolled, play begins with the whole pool in view" {
+  set_time_limit(5m)
+  width = each(320, 568, 640, 720, 1000)
+  tab = open_in(width, 800, "/")
+  for height in [256, 320, 480, 620, 850] {
+    tab.resize(width, height)
+    tab.click("Start paddling")
+    expect is_in_window(tab, canvas(), width, height)
+    expect tab.bounding_box(canvas()).height > 190.0
+
+    // She reads the guide while it's paused.
+    tab.press("p")
+    tab.scroll_by(css(".shortcut-list"), 0.0, 2000.0)
+    tab.press("p")
+    expect is_in_window(tab, canvas(), width, height)
+    tab.press("r")
+  }
+}
