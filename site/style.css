@@ -19,8 +19,10 @@ body {
   color: #f3efe6;
 }
 
-/* On a phone everything is in one column. */
+/* On a phone everything is in one column. The pool always fits the window, and unless that would
+   make it tiny, it leaves room for the gauges and the start button. */
 main {
+  --pool-height: max(100dvh - 250px, min(100dvh - 16px, 300px));
   display: grid;
   gap: 12px;
   max-width: 720px;
@@ -32,7 +34,8 @@ main {
 /* With more room, the spring is as large as the window allows, and the rest goes beside it. */
 @media (min-aspect-ratio: 5/4) and (min-width: 640px) {
   main {
-    grid-template: auto auto 1fr / minmax(0, calc((100dvh - 32px) * 1.2)) clamp(270px, 27vw, 350px);
+    --pool-height: calc(100dvh - 32px);
+    grid-template: auto auto 1fr / minmax(0, calc(var(--pool-height) * 1.2)) clamp(270px, 27vw, 350px);
     gap: 14px 24px;
     justify-content: center;
     max-width: none;
@@ -81,6 +84,8 @@ main > header { display: flex; flex-wrap: wrap; gap: 8px; align-items: center; j
 .stage > canvas {
   display: block;
   width: 100%;
+  max-width: calc(var(--pool-height) * 1.2);
+  margin-inline: auto;
   aspect-ratio: 6 / 5;
   border-radius: 18px;
   background: #113752;

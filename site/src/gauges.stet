@@ -7,7 +7,7 @@ import ./wording
 pub view Gauges() {
   live wake = game.round.water.wake
 
-  <dl class="gauges">
+  <dl id="gauges" class="gauges">
     <div class="score" class.counting={game.round.holder() == 0}>
       <dt>"In the best seat"</dt>
       <dd>{wording.seconds(game.round.score())}</dd>

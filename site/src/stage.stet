@@ -13,6 +13,7 @@ import ./rules/grid
 pub view Stage() {
   <div class="stage">
     <canvas
+      id="pool"
       role="img"
       aria-label={description()}
       on.mount={await animate(element)}
@@ -32,6 +33,16 @@ pub view Stage() {
       </button>
     }
   </div>
+}
+
+// The page may have been scrolled to the button or the guide, and in play the arrow keys can't
+// scroll it back. If there isn't room for both, the pool wins.
+task show_pool {
+  run while game.phase == :playing
+
+  await next_draw()
+  Window.scroll_into_view("gauges")
+  Window.scroll_into_view("pool")
 }
 
 // The button keeps to the half of the pool that the signs aren't in.
