@@ -1,5 +1,7 @@
 import test_tabs { BrowserTab, css, open_blank_tab, wait }
 import ./browsing { canvas }
+import ./rules/pool { Pool }
+import ./rules/vector { Vector }
 
 with test_tabs
 
@@ -44,4 +46,15 @@ test "in any window, and however it's scrolled, play begins with the whole pool 
     expect is_in_window(tab, canvas(), width, height)
     tab.press("r")
   }
+}
+
+test "the legend hides no seat's figure on the heat map" {
+  set_time_limit(5m)
+  tab = open_in(740, 340, "/")
+  tab.click("Start paddling")
+  wait(91s)
+  highest = Pool(1).seats.min_by(seat => seat.y.to_int_clamped()) else panic("a pool has seats")
+  (legend, map) = (tab.bounding_box(css(".legend")), tab.bounding_box(canvas()))
+  tag_top = map.y + browsing.on_screen(tab, highest - Vector { y: 17.0 }).y
+  expect legend.y + legend.height <= tag_top or legend.y >= map.y + map.height
 }
