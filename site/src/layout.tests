@@ -1,6 +1,5 @@
 import test_tabs { BrowserTab, css, open_blank_tab, wait }
 import ./browsing { canvas }
-import ./rules/pool { Pool }
 import ./rules/vector { Vector }
 
 with test_tabs
@@ -48,13 +47,19 @@ test "in any window, and however it's scrolled, play begins with the whole pool 
   }
 }
 
-test "the legend hides no seat's figure on the heat map" {
+test "in any window and any spring, the legend hides no seat's figure on the heat map" {
   set_time_limit(5m)
   tab = open_in(740, 340, "/")
   tab.click("Start paddling")
   wait(91s)
-  highest = Pool(1).seats.min_by(seat => seat.y.to_int_clamped()) else panic("a pool has seats")
-  (legend, map) = (tab.bounding_box(css(".legend")), tab.bounding_box(canvas()))
-  tag_top = map.y + browsing.on_screen(tab, highest - Vector { y: 17.0 }).y
-  expect legend.y + legend.height <= tag_top or legend.y >= map.y + map.height
+
+  // No shore bulges far enough to put a seat above y = 77, and a tag reaches 17 above its seat.
+  for (width, height) in [
+    (740, 340), (640, 480), (800, 600), (1000, 540), (1280, 800), (390, 760),
+  ] {
+    tab.resize(width, height)
+    (legend, map) = (tab.bounding_box(css(".legend")), tab.bounding_box(canvas()))
+    tag_top = map.y + browsing.on_screen(tab, Vector { y: 77.0 - 17.0 }).y
+    expect legend.y + legend.height <= tag_top or legend.y >= map.y + map.height
+  }
 }
