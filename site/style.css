@@ -66,6 +66,12 @@ main {
     position: sticky;
     top: 16px;
     align-self: start;
+    container-type: inline-size;
+  }
+
+  /* On a small map the legend would cover the top seats, so it goes underneath. */
+  @container (max-width: 660px) {
+    main .legend { position: static; translate: none; margin: 6px auto 0; }
   }
 }
 
