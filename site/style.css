@@ -81,8 +81,9 @@ button:not(.primary, .ghost):hover { background: rgb(255 255 255 / 0.17); }
 h1 { font-size: 1.75rem; font-weight: 600; }
 
 main > header { display: flex; flex-wrap: wrap; gap: 8px; align-items: center; justify-content: space-between; }
-.toolbar { display: flex; flex: 1 1 260px; gap: 2px; }
-.toolbar .spring { margin-right: auto; }
+.toolbar { display: flex; flex: 1 1 260px; gap: 2px; min-width: 0; }
+.toolbar .spring { flex-shrink: 1; min-width: 0; margin-right: auto; padding-inline: 10px; }
+.toolbar .spring span { display: flex; flex-wrap: wrap; column-gap: 8px; align-items: baseline; line-height: 1.05; white-space: nowrap; }
 .toolbar .spring small { color: var(--gold); }
 
 .stage { position: relative; }

@@ -21,10 +21,12 @@ pub view SpringButton() {
       @is_open = true
     }
   >
-    "Spring {@number}"
-    if game.records.value.best(@number) is some(best) {
-      <small>"best {wording.seconds(best)}"</small>
-    }
+    <span>
+      "Spring {@number}"
+      if game.records.value.best(@number) is some(best) {
+        <small>"best {wording.seconds(best)}"</small>
+      }
+    </span>
     <Icon name={icons.chevron_down}/>
   </button>
   if @is_open { <Chooser on.close={@is_open = false}/> }
