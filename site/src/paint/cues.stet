@@ -10,6 +10,7 @@ import ./pen { Pen, disc, ring, stroke }
 // An elder's reach fades in as the youngster comes near it.
 pub fn paint_reaches(pen: Pen, round: Round) {
   // The player judges what an elder can feel by her ring.
+  claim ring.calls.size == round.troop.monkeys.size - 1
   claim before ring(_, center, radius, _, _) {
     any elder in round.troop.monkeys {
       identical(center, elder.position) and radius == elder.character.reach

@@ -27,6 +27,10 @@ pub fn paint_tag(pen: Pen, center: Vector, words: Str, size: F64, is_gold: Bool 
 }
 
 pub fn paint_name(pen: Pen, monkey: Monkey, place: Vector, size: F64) {
+  // Each elder's tag gives her own rank and name.
+  claim paint_tag.calls.size == (if monkey.character == :mame { 0 } else { 1 })
+  claim before paint_tag(_, _, words, _, _) { words == "{monkey.rank} {monkey.character.title}" }
+
   if monkey.character == cast.youngster { return }
   below = place + Vector { y: monkey.character.size + size * 0.7 }
   paint_tag(pen, below, "{monkey.rank} {monkey.character.title}", size)
