@@ -91,6 +91,16 @@ pub fn wish(monkey: Monkey, seniors: [Monkey], pool: Pool, water: Water) -> Spot
     result is not none
   }
 
+  // Once she has rested for 11 seconds, water that's over 1.3 degrees warmer always gets her up.
+  claim if monkey.seat is some(seat) and feels_own_seat(monkey, pool) and monkey.ticks >= 330 {
+    own = max(water.at(grid.cell_at(pool.seats[seat])), water.at(grid.cell_at(monkey.position)))
+    every spot in spots_in_reach(monkey, seniors, pool) {
+      if water.at(grid.cell_at(spot.place)) > own + 13_000 {
+        result is some(chosen) and chosen.seat != seat
+      }
+    }
+  }
+
   // If she picks open water, it's the warmest that she feels.
   claim if result is some(chosen) and chosen.seat is none {
     every spot in spots_in_reach(monkey, seniors, pool) {

@@ -86,6 +86,15 @@ pub fn youngster_move(
       and not is_held_by(elders, seat)
   }
 
+  // Beside just one seat, she sits or stays sitting exactly when she may and isn't being led away.
+  claim every seat, place in pool.seats {
+    is_only_seat = every i, other in pool.seats { is_beside(youngster, other) == (i == seat) }
+    is_led_away = aim is some(target) and not (target.distance_to(place) <= 28.0 * 1.4)
+    if is_only_seat and is_in_picture(place) {
+      (result is :sit(_, _)) == (youngster.may_sit(seat, place, elders) and not is_led_away)
+    }
+  }
+
   if pool.seat_near(youngster.position, seat_radius) is some(seat)
       and youngster.may_sit(seat, pool.seats[seat], elders) {
     place = pool.seats[seat]
