@@ -6,8 +6,9 @@ her over the great vent, glide past her elders with a hot ribbon behind her, lea
 pool, and dash back. After 90 seconds you get a heat map, and her time in the best seat.
 
 She follows the pointer or a finger, faster the further ahead it is. The arrow keys or WASD steer
-too, and Shift dashes. P pauses, R starts over and M mutes. There are 9,999 springs, and a number
-always gives the same one, as in `?spring=42`. Your best time in each is kept in the browser.
+too, and Shift dashes. P pauses, R starts over and M mutes. WASD go by their place on the keyboard,
+and only ever steer, so on Colemak starting over takes the button. There are 9,999 springs, and a
+number always gives the same one, as in `?spring=42`. Your best time in each is kept in the browser.
 
     stet run --watch    # serves it at http://127.0.0.1:8080
     stet prove          # proves the claims
@@ -16,15 +17,30 @@ always gives the same one, as in `?spring=42`. Your best time in each is kept in
 
 It's written in Stet, whose pages are experimental. This one has been tried only in Chromium.
 
+## Questions for the owner
+
+- **Should a seated Mame drift toward warmer water?** The brief says that every monkey does. With
+  nobody leading her, she sits in any free seat that she passes, however cold, and stays. If she got
+  up as her elders do, someone playing with the keys would have no way to keep her in the best seat.
+- **How far must an elder go before her seat is free?** Now it's 28 units, which is about her own
+  radius. So leaning on a sitter with a hot wake can still draw her just off the seat, and earns
+  about 5 seconds a round, against about 30 for leading her away. A wider berth would cut that.
+- **Should records outlive a change to the rules?** They do now, and no test pins how a round plays,
+  so retuning the game changes what an old record is worth.
+
 ## Where the brief was open
 
-- An elder who leaves a seat for warmer water isn't giving it up to anyone, so whoever gets there
-  next may have it. Otherwise Mame could never win.
+- An elder who leaves a seat for warmer water isn't giving it up to anyone, so once she has swum
+  clear, whoever gets there next may have it. Otherwise Mame could never win.
+- Mame's eddies carry heat, but not her elders, since that would be pushing them.
 - The best seat is the one that's warmest when the round begins, and it stays the best seat however
   the water is stirred.
 - The heat map shows each place's mean temperature over the round, with Mame's path on top.
 - A seat feels a little warmer than it is, a tired swimmer will settle for a cool one, and nobody
-  chooses to wait in a vent's bubbles. Mame drifts by the same rules when nobody is leading her.
+  chooses to wait in a vent's bubbles. Mame drifts by the same rules when nobody is leading her,
+  until she comes to a seat.
+- A bump counts as a stroke, so Mame may splash for a moment when an elder squeezes her against the
+  shore.
 
 ## The rules that it keeps
 
@@ -34,27 +50,37 @@ Distances are in the units of the picture, which is 864 by 720, and a cell of wa
 
 - **No two monkeys share a rank,** or a seat, and no rank ever changes (`Troop`).
 - **A monkey is turned out of a seat only by one of strictly higher rank,** who then sits in it. A
-  senior who tries a junior's seat, or an empty one, always gets it (`Troop.make`). Whoever ends a
-  tick in a seat began it within 28 units of that seat (`Round.advance`).
+  senior who tries a junior's seat, or an empty one, gets it unless someone higher still is at it
+  (`Troop.make`). Whoever ends a tick in a seat began it within 28 units of that seat
+  (`Round.advance`).
+- **Nobody takes a seat from under a senior.** No monkey climbs into a seat while a senior is within
+  28 units of it (`Round.advance`). That getting clear takes more than a tick, so that a seat never
+  passes straight to a junior, is only tested.
 - **An elder who's at her seat keeps it,** unless a senior takes it or she can feel warmer water
-  (`Round.advance`). That a sitter is always at her seat, and when Mame gets up, are only tested.
+  (`Round.advance`). That a sitter is always at her seat is only tested.
+- **Mame, beside just one seat, sits or stays sitting** exactly when no senior is in her way and she
+  isn't being led more than 39.2 units from it (`swimming.youngster_move`). How she swims is only
+  tested.
 - **A junior never pushes a senior aside.** In a tick, each monkey makes her own move, and only her
   seniors can alter it (`Round.advance`). A swimmer who touches none of them isn't nudged
   (`Monkey.after`). How far a nudge takes her is only tested.
-- **Elders choose from the water that they can feel nearby.** Given the same currents, an elder ends
-  a tick in the same place and seat wherever her juniors are, wherever the player is pointing, and
-  however warm the water is beyond her reach and her seniors' (`turns.stet`). Mame's heat and eddies
-  still move her on later ticks, which is the game. Nearby means her own cell and those whose
+- **Elders choose from the water that they can feel nearby.** An elder ends a tick in the same
+  place and seat wherever her juniors are, wherever the player is pointing, however the currents
+  have been stirred, and however warm the water is beyond her reach and her seniors' (`turns.stet`).
+  So Mame can move her only by changing the warmth nearby. That means her own cell and those whose
   middles are within her reach, which is never more than 23 cells across or down
   (`feeling.is_nearby`).
 - **What she chooses** is nearby, and unless it's a seat to rest in, it's warmer than where she is.
-  She's tempted if any spot that she feels is more than 0.04 °C warmer, and if she picks open water,
-  it's the warmest of them (`feeling.wish`). That those spots are close enough together to find a
-  ribbon, and how she weighs a seat's comfort, are only tested.
+  A swimmer chooses something if any spot that she feels is more than 0.04 °C warmer, though it may
+  be a cooler seat. A sitter who has rested for 11 seconds chooses to leave if one is more than
+  1.3 °C warmer. If she picks open water, it's the warmest that she feels (`feeling.wish`). That
+  those spots are close enough together to find a ribbon, and how else she weighs a seat's comfort,
+  are only tested.
 - **Where she goes.** She steers straight for what she chose, and sits once she's beside the seat.
-  With no wish she steers with the current, and if she's at rest in still water, she makes no move
-  (`swimming.elder_move`). Turning that steering into motion (`swimming.swim`) is otherwise only
-  tested: she arrives, keeps to her pace and stays in the water. So are the currents themselves.
+  With no wish she steers with the pool's own circling, and if she's at rest in still water, she
+  makes no move (`swimming.elder_move`). Turning that steering into motion (`swimming.swim`) is
+  otherwise only tested: she arrives, stays in the water, and keeps to her pace unless a senior
+  nudges her. So are the currents themselves.
 - **Stirring never makes any water hotter than the vents.** No temperature can pass theirs
   (`Warmth`). Strokes, currents and cooling never even raise the hottest water in the pool
   (`Water`), and during a round heat is let in only around a vent (`Round.advance`). That includes
@@ -66,8 +92,9 @@ Distances are in the units of the picture, which is 864 by 720, and a cell of wa
 - **A record** is never lowered, and a round is her best yet just when it scores something and beats
   the record (`Records.add`). That the page saves it, and says so, is only tested.
 - **On the canvas,** each seat's tag on the heat map is given that seat's own figure, and only the
-  best seat's is gold (`chart.paint_seats`). A dotted ring around a monkey is given her reach as its
-  radius (`cues.paint_reaches`). These two stop at the calls that paint, and that a seat's figure is
+  best seat's is gold (`chart.paint_seats`). There are as many dotted rings as elders, and each is
+  given an elder's place and reach (`cues.paint_reaches`). A name tag is given that elder's own rank
+  and name (`labels.paint_name`). These stop at the calls that paint, and that a seat's figure is
   its mean is only tested.
 
 The proofs about the rules are about calls that return, and don't rule out a panic, except in
@@ -77,8 +104,7 @@ run time. So is a saved score, which has to be from 0 to 2,700 ticks when it's r
 ### Only tested
 
 - A number always gives the same spring. The layouts of all 9,999 are compared with the first
-  release's, as are the starting seats and temperatures of three, and spring 42 on the page. How a
-  round then plays isn't pinned, so retuning the game would change what a record is worth.
+  release's, as are the starting seats and temperatures of three, and spring 42 on the page.
 - A glide carries heat far and lures an elder away, and a sprint does neither.
 - Left in peace, the top elder keeps the best seat, and a scripted player can win it from her. Both
   are tried on a few springs, so nothing promises that every spring can be won.
@@ -86,6 +112,8 @@ run time. So is a saved score, which has to be from 0 to 2,700 ticks when it's r
 - The controls, the clock, the hints, the saved records, and what the page shows. Page tests read
   back its figures, and sample the colors of the water, the monkeys and the heat map, where her
   glides have to be solid and her splashes dotted.
+- The pool is in view when play begins, and the toolbar and the heat map's figures aren't hidden.
+  Each is tried in several sizes of window.
 
 Nothing checks how the chimes sound, or reads back the letters on the canvas. Those, and the snow,
 steam and signs, were only looked at.
