@@ -152,20 +152,12 @@ pub proof fn far_water_is_ignored(
 
   // She reads the water only where she is and at these spots, which are all nearby.
   spots = spots_in_reach(monkey, seniors, pool)
-  alike_at(monkey, one, other, grid.cell_at(monkey.position))
 
   // So each spot feels the same in both.
-  prove every i in 0..spots.size { identical(feel(spots, one)[i], feel(spots, other)[i]) } by {
-    alike_at(monkey, one, other, grid.cell_at(spots[i].place))
-  }
+  prove every i in 0..spots.size { identical(feel(spots, one)[i], feel(spots, other)[i]) }
 
   // And her choice is made from those alone.
   prove identical(feel(spots, one), feel(spots, other))
-}
-
-proof fn alike_at(monkey: Monkey, one: Water, other: Water, cell: Cell) {
-  require feel_alike(monkey, one, other) and is_nearby(monkey, cell)
-  claim one.at(cell) == other.at(cell)
 }
 
 fn spots_in_reach(monkey: Monkey, seniors: [Monkey], pool: Pool) -> List<Spot> {
