@@ -67,8 +67,8 @@ Distances are in the units of the picture, which is 864 by 720, and a cell of wa
 - **Elders choose from the water that they can feel nearby.** An elder ends a tick in the same
   place and seat wherever her juniors are, wherever the player is pointing, however the currents
   have been stirred, and however warm the water is beyond her reach and her seniors' (`turns.stet`).
-  So Mame can move her only by changing the warmth nearby. That means her own cell and those whose
-  middles are within her reach, which is never more than 23 cells across or down
+  So Mame can move the elders only by changing the warmth near them. Nearby means her own cell and
+  those whose middles are within her reach, which is never more than 23 cells across or down
   (`feeling.is_nearby`).
 - **What she chooses** is nearby, and unless it's a seat to rest in, it's warmer than where she is.
   A swimmer chooses something if any spot that she feels is more than 0.04 °C warmer, though it may
