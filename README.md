@@ -7,8 +7,7 @@ pool, and dash back. After 90 seconds you get a heat map, and her time in the be
 
 She follows the pointer or a finger, faster the further ahead it is. The arrow keys or WASD steer
 too, and Shift dashes. P pauses, R starts over and M mutes. WASD go by their place on the keyboard,
-and only ever steer, so on Colemak starting over takes the button. There are 9,999 springs, and a
-number always gives the same one, as in `?spring=42`. Your best time in each is kept in the browser.
+and only ever steer, so on Colemak starting over takes the button.
 
     stet run --watch    # serves it at http://127.0.0.1:8080
     stet prove          # proves the claims
@@ -17,21 +16,34 @@ number always gives the same one, as in `?spring=42`. Your best time in each is 
 
 It's written in Stet, whose pages are experimental. This one has been tried only in Chromium.
 
-## Questions for the owner
+## Two kinds of spring
 
-- **Should a seated Mame drift toward warmer water?** The brief says that every monkey does. With
-  nobody leading her, she sits in any free seat that she passes, however cold, and stays. If she got
-  up as her elders do, someone playing with the keys would have no way to keep her in the best seat.
-- **How far must an elder go before her seat is free?** Now it's 28 units, which is about her own
-  radius. So leaning on a sitter with a hot wake can still draw her just off the seat, and earns
-  about 5 seconds a round, against about 30 for leading her away. A wider berth would cut that.
-- **Should records outlive a change to the rules?** They do now, and no test pins how a round plays,
-  so retuning the game changes what an old record is worth.
+Each number from 1 to 9,999 has a valley spring, as in `?spring=42`, and a mountain spring, as in
+`?mountain=42`, and always gives the same two. If an address names both kinds, a valid mountain
+number wins, and a bad one is ignored. "Next spring" keeps the kind. Each kind has its own records,
+which are kept in the browser, and those from before there were two kinds are valley records. A
+record has to keep its worth, so any change to how either kind plays must fail a test.
+
+Only a mountain spring has boulders and snowmelt. Every other rule applies to both kinds.
+
+- **Boulders.** There are two to five, of differing sizes, each at least 70 units across. They stand
+  clear of the seats, the vents and Mame's starting place, and the largest elder can swim all the
+  way round each. No monkey's middle is ever inside one. She slides round it, even head on, and
+  gliding round one isn't splashing. Currents and heat go round too, and no ribbon or splash reaches
+  through. Nobody feels water or a seat that's behind one, and an elder's dotted ring shows that.
+- **Snowmelt.** One or two streams run in from the bank, each making a fixed tongue of icy water,
+  clear of the seats and vents. It cools the water there and Mame's wake, never below 34 °C, and
+  warms nothing and pushes nobody. Gliding across its middle costs a full wake at least half its
+  heat, and the hint says when her wake is being drained.
+
+No sign covers a name tag on the first screen, and the great vent is signed whenever the hint names
+it.
 
 ## Where the brief was open
 
 - An elder who leaves a seat for warmer water isn't giving it up to anyone, so once she has swum
-  clear, whoever gets there next may have it. Otherwise Mame could never win.
+  clear, whoever gets there next may have it. Otherwise Mame could never win. The owner has settled
+  that clear means 28 units, and that a seated Mame stays seated.
 - Mame's eddies carry heat, but not her elders, since that would be pushing them.
 - The best seat is the one that's warmest when the round begins, and it stays the best seat however
   the water is stirred.
