@@ -1,4 +1,5 @@
 // Simple ways to play, for the tests.
+import random
 import ./round { Round }
 import ./shore
 import ./vector { Vector }
@@ -53,5 +54,29 @@ pub fn play_attentively(edit round: Round) {
 
     if round.holder() is none { dash_to_best_seat(edit round) }
     while round.holder() == 0 and not round.is_over() { round.advance(seat) }
+  }
+}
+
+// Does a bit of everything, three seconds at a time: she fills her wake, glides, dashes, barges
+// into an elder, leans on a seat, or is left to drift. `watch` sees the round after each tick.
+pub fn play_wildly(edit round: Round, seed: Int, watch: fn(Round)) {
+  var rng = random.new(seed)
+  while not round.is_over() {
+    whim = rng.below(6)
+    place = Vector { x: 864.0 * rng.float(), y: 720.0 * rng.float() }
+    elder = 1 + rng.below(round.pool.elders.size)
+    for _ in 0..90 {
+      here = round.youngster().position
+      round.advance(match whim {
+        0 => some(round.pool.vents[0].place)
+        1 => here + (place - here).at_most(50.0)
+        2 => place
+        3 => round.troop.monkeys[elder].position
+        4 => leaning_on(round, round.best_seat)
+        else => none
+      })
+
+      watch(round)
+    }
   }
 }
