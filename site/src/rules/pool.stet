@@ -1,12 +1,21 @@
-// The layout of a spring, all of which follows from its number.
+// The layout of a spring, all of which follows from its kind and its number.
 import math { tau }
 import random { Rng }
+import ./boulder { Boulder }
 import ./cast { Character }
 import ./shore { Shore }
+import ./snowmelt { Stream }
+import ./terrain
 import ./vector { Vector }
 
 pub const last_spring = 9999
 pub type SpringNumber = Int where 1 <= it <= last_spring, "Springs are numbered from 1 to 9999."
+
+// Only a mountain spring has boulders and streams.
+pub table Kind | title: Str {
+  valley       | "Valley"
+  mountain     | "Mountain"
+}
 
 const seat_count = 11
 const seat_extent = 0.88
@@ -33,18 +42,21 @@ pub fn Vent.vigor(self, seconds: F64) -> F64 {
 // `turning` is 1 if the water circles clockwise, and -1 if not. The elders are listed from the
 // lowest rank up.
 pub data Pool {
+  kind: Kind,
   number: SpringNumber,
   shore: Shore,
   turning: F64,
   seats: List<Vector>,
   vents: List<Vent>,
   elders: List<Character>,
+  boulders: List<Boulder> = [],
+  streams: List<Stream> = [],
 }
 
 // Of the generator's methods, this keeps to those whose results Stet promises not to change, so
 // that a number gives the same spring in every release.
-pub fn Pool.new(number: SpringNumber) -> Pool {
-  var rng = random.new(number)
+pub fn Pool.new(number: SpringNumber, kind: Kind = :valley) -> Pool {
+  var rng = random.new(if kind == :valley { number } else { last_spring + number })
   shore = Shore(edit rng)
   turning = if rng.float() < 0.5 { 1.0 } else { -1.0 }
   angles = seat_angles(shore, edit rng)
@@ -56,7 +68,8 @@ pub fn Pool.new(number: SpringNumber) -> Pool {
     vents.push(Vent { place: upstream_of(shore, angles[seat], turning), flow })
   }
 
-  Pool {
+  bare = Pool {
+    kind,
     number,
     shore,
     turning,
@@ -64,6 +77,8 @@ pub fn Pool.new(number: SpringNumber) -> Pool {
     vents,
     elders: rng.sample(cast.elders, elder_count(number)),
   }
+
+  if kind == :valley { bare } else { terrain.with_terrain(bare, edit rng) }
 }
 
 // Seats are spaced by distance along the shore, since equal angles would bunch them up.

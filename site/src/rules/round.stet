@@ -4,7 +4,7 @@ import ./currents { Currents, calm_velocity }
 import ./diary { Diary, Entry }
 import ./feeling
 import ./grid
-import ./pool { Pool, SpringNumber }
+import ./pool { Kind, Pool, SpringNumber }
 import ./shore
 import ./swimming
 import ./ticks { tick_seconds, ticks_a_second }
@@ -47,11 +47,11 @@ pub type Round {
       and turns.keeps_ranks(old @troop, @troop)
   }
 
-pub fn Round.new(number: SpringNumber) -> Round {
+pub fn Round.new(number: SpringNumber, kind: Kind = :valley) -> Round {
   claim result.tick == 0 and result.score() == 0
   claim has_warmest_seat_as_best(result)
 
-  spring = Pool(number)
+  spring = Pool(number, kind: kind)
   var round = Round { pool: spring, water: Water(), currents: Currents(spring) }
   while round.tick < 0 { round.move_water() }
   round.seat_troop()
