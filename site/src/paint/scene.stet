@@ -1,5 +1,6 @@
 // Puts the whole picture together.
 import browser
+import ../rules/boulder
 import ../rules/grid
 import ../rules/pool { Pool }
 import ../rules/round { Round }
@@ -64,7 +65,12 @@ pub fn Scene.paint(self, round: Round, aim: Vector?, spare_seconds: F64) {
 fn Scene.paint_troop(self, round: Round, spare_seconds: F64) {
   back_to_front = round.troop.monkeys
     .sorted_by(it => (it.rank == 1, it.position.y.to_int_clamped()))
-    .map(it => (it, it.position + it.velocity * spare_seconds))
+    .map(
+      it => (
+        it,
+        boulder.step(round.pool.boulders, it.position, it.position + it.velocity * spare_seconds),
+      )
+    )
   for (it, place) in back_to_front {
     monkey.paint(@pen, it, place, @time)
     labels.paint_name(@pen, it, place, @letter_size())

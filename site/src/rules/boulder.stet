@@ -16,3 +16,12 @@ pub fn Boulder.blocks(self, from: Vector, to: Vector) -> Bool {
 pub fn is_clear_line(boulders: [Boulder], from: Vector, to: Vector) -> Bool {
   not boulders.any(boulder => boulder.blocks(from, to))
 }
+
+// Where a step ends. One that runs into a boulder slips along its edge, and one that would
+// still cross a boulder isn't taken.
+pub fn step(boulders: [Boulder], from: Vector, to: Vector) -> Vector {
+  boulder = boulders.first_where(it => it.blocks(from, to)) else return to
+  along = (from - boulder.center).turned().with_length(1.0)
+  slipped = from + along * (to - from).dot(along)
+  if is_clear_line(boulders, from, slipped) { slipped } else { from }
+}

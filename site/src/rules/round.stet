@@ -29,7 +29,11 @@ const seep_radius = 760.0
 const seep_strength = 0.003
 const ticks_between_seeps = 10
 
-// The youngster is the troop's first monkey. `churn` is that of her latest strokes.
+// Once she's round a boulder, she takes this long to get back on course.
+const straightening_ticks = 15
+
+// The youngster is the troop's first monkey. `churn` is that of her latest strokes, and
+// `detour_ticks` counts down from when a boulder last turned her.
 pub type Round {
   pub readonly pool: Pool,
   pub readonly water: Water,
@@ -39,6 +43,7 @@ pub type Round {
   pub readonly best_seat: Int = 0,
   pub readonly tick: Int = -warm_up_ticks,
   pub readonly churn: F64 = 0.0,
+  detour_ticks: Int = 0,
 }
   // However the water is stirred, the best seat stays the best seat, and ranks stay as they are.
   claim every pub method {
@@ -156,7 +161,11 @@ fn Round.move_elders(edit self) {
     elder = @troop.monkeys[who]
     wish = feeling.wish(elder, @troop.seniors_of(who), @pool, @water)
     current = calm_velocity(@pool, grid.cell_at(elder.position))
-    @troop.make(who, swimming.elder_move(elder, wish, @pool.shore, current))
+    @troop.make(
+      who,
+      swimming.elder_move(elder, wish, @pool.shore, @pool.boulders, current),
+      boulders: @pool.boulders,
+    )
     prove if wish is some(spot) and elder.seat is not none and spot.seat != elder.seat {
       turns.feels_warmer_water(old @troop.monkeys[who], @water)
     } by {
@@ -194,9 +203,17 @@ fn Round.paddle(edit self, aim: Vector?) {
   elders = @troop.seniors_of(0)
   current = @currents.velocity(grid.cell_at(@youngster().position))
   move = swimming.youngster_move(@youngster(), elders, aim, @pool, @water, current)
-  @troop.make(0, move)
+  is_on_detour = swimming.is_on_detour(@youngster(), aim, @pool.boulders)
+  @detour_ticks = if is_on_detour { straightening_ticks } else { max(@detour_ticks - 1, 0) }
+  @troop.make(0, move, boulders: @pool.boulders)
   youngster = @youngster()
-  @churn += (swimming.churn(last_velocity, youngster.velocity) - @churn) * 0.25
+  roughness = if @detour_ticks > 0 {
+    swimming.detour_churn(youngster.velocity)
+  } else {
+    swimming.churn(last_velocity, youngster.velocity)
+  }
+
+  @churn += (roughness - @churn) * 0.25
   @currents.paddle(youngster.position, youngster.velocity, tick_seconds)
   @water.stir(youngster.position, @churn)
 }

@@ -1,4 +1,5 @@
 // Turns what a monkey wants into her next move.
+import ./boulder { Boulder }
 import ./feeling { Spot }
 import ./pool { Pool, swimming_extent }
 import ./shore { Shore }
@@ -22,13 +23,19 @@ pub spec fn is_beside(monkey: Monkey, seat: Vector) -> Bool {
 }
 
 // An elder with no wish goes with the `current`, which is the pool's own circling where she is.
-// She's given the shore and not the pool, so that no vent can draw her from afar.
-pub fn elder_move(elder: Monkey, wish: Spot?, shore: Shore, current: Vector) -> Move {
+// She's given the shore and the boulders, and not the pool, so that no vent can draw her from afar.
+pub fn elder_move(
+  elder: Monkey,
+  wish: Spot?,
+  shore: Shore,
+  boulders: [Boulder],
+  current: Vector,
+) -> Move {
   // She sits in the seat that she wishes for once she's beside it, and otherwise swims to her wish.
   claim identical(result, match wish {
     some(Spot { place, seat: some(seat) }) if is_beside(elder, place) => Move.sit(seat, place)
-    some(spot) => swim(elder, toward(elder, spot.place), shore)
-    none => swim(elder, current, shore)
+    some(spot) => swim(elder, toward(elder, spot.place), shore, boulders)
+    none => swim(elder, current, shore, boulders)
   })
 
   // In still water, nothing moves an elder who has no wish.
@@ -36,10 +43,10 @@ pub fn elder_move(elder: Monkey, wish: Spot?, shore: Shore, current: Vector) -> 
     result is :swim(place, _) and place == elder.position
   }
 
-  spot = wish else return swim(elder, current, shore)
+  spot = wish else return swim(elder, current, shore, boulders)
   if spot.seat is some(seat) and elder.is_at(spot.place) { return :sit(seat, spot.place) }
 
-  swim(elder, toward(elder, spot.place), shore)
+  swim(elder, toward(elder, spot.place), shore, boulders)
 }
 
 spec fn is_floating(monkey: Monkey, shore: Shore) -> Bool {
@@ -102,21 +109,71 @@ pub fn youngster_move(
   }
 
   velocity = if aim is some(target) {
-    ((target - youngster.position) * eagerness).at_most(youngster.character.pace)
+    led_to(youngster, target)
   } else if feeling.wish(youngster, elders, pool, water) is some(spot) {
     (spot.place - youngster.position).at_most(drifting_speed)
   } else {
     current
   }
 
-  swim(youngster, velocity, pool.shore)
+  swim(youngster, velocity, pool.shore, pool.boulders)
+}
+
+fn led_to(youngster: Monkey, target: Vector) -> Vector {
+  ((target - youngster.position) * eagerness).at_most(youngster.character.pace)
 }
 
 // Eases toward the wanted velocity, so that nobody starts or stops dead.
-fn swim(monkey: Monkey, wanted: Vector, shore: Shore) -> Move {
-  velocity = monkey.velocity + (wanted - monkey.velocity) * 0.18
-  place = shore.confine(monkey.position + velocity * tick_seconds, swimming_extent)
+fn swim(monkey: Monkey, wanted: Vector, shore: Shore, boulders: [Boulder]) -> Move {
+  velocity = monkey.velocity + (steer(monkey, wanted, boulders) - monkey.velocity) * 0.18
+  in_water = shore.confine(monkey.position + velocity * tick_seconds, swimming_extent)
+  place = boulder.step(boulders, monkey.position, in_water)
   :swim(place, (place - monkey.position) / tick_seconds)
+}
+
+// She looks as far ahead as a pointer would be that led her at the wanted speed.
+fn goal_of(monkey: Monkey, wanted: Vector) -> Vector { monkey.position + wanted / eagerness }
+
+// The nearest boulder that's in her way, with the berth that she gives it.
+fn obstacle(monkey: Monkey, wanted: Vector, boulders: [Boulder]) -> Boulder? {
+  if wanted == Vector {} { return none }
+
+  (here, goal) = (monkey.position, goal_of(monkey, wanted))
+  boulders
+    .map(rock => with_berth(rock, monkey, goal))
+    .filter(rock => wanted.dot(rock.center - here) > 0.0 and rock.blocks(here, goal))
+    .min_by(rock => rock.gap_to(here).to_int_clamped())
+}
+
+// She leaves room for her shoulders, but less where that would keep her from her goal.
+fn with_berth(rock: Boulder, monkey: Monkey, goal: Vector) -> Boulder {
+  berth = 0.5 * min(monkey.character.size, rock.gap_to(goal).abs())
+  Boulder { ..rock, radius: rock.radius + berth }
+}
+
+// Turns the wanted velocity just far enough to miss a boulder, and never makes it faster.
+fn steer(monkey: Monkey, wanted: Vector, boulders: [Boulder]) -> Vector {
+  rock = obstacle(monkey, wanted, boulders) else return wanted
+  goal = goal_of(monkey, wanted)
+  ahead = (rock.center - monkey.position).with_length(1.0)
+  right = ahead.turned()
+
+  // She keeps to the side that she's already going round, and head on she bears right.
+  leaning = wanted + right * min(goal.distance_to(rock.center) / 3.0, 4.0)
+  side = if (leaning + monkey.velocity * 2.0).dot(right) >= 0.0 { 1.0 } else { -1.0 }
+  sine = min(rock.radius / monkey.position.distance_to(rock.center), 1.0)
+  cosine = (1.0 - sine * sine).sqrt()
+  course = ahead * cosine + right * (side * sine)
+  if not rock.holds(goal) { return course * wanted.length() }
+
+  // She only keeps abreast of a goal that's on the boulder, and so comes to rest if it does.
+  lag = leaning.dot(ahead) * cosine * cosine + leaning.dot(right) * side * sine
+  course * min(3.0 * max(lag, 0.0), wanted.length())
+}
+
+// Whether a boulder turns the youngster from where she's being led.
+pub fn is_on_detour(youngster: Monkey, aim: Vector?, boulders: [Boulder]) -> Bool {
+  aim is some(target) and obstacle(youngster, led_to(youngster, target), boulders) is not none
 }
 
 // How roughly a stroke treats the water, from 0 to 1. Speed churns it, and so does a sharp turn.
@@ -124,6 +181,12 @@ pub fn churn(before: Vector, after: Vector) -> F64 {
   haste = (after.length() - gliding_speed) / 120.0
   swerve = (after.x * before.y - after.y * before.x).abs() / tick_seconds / 40_000.0 - 0.4
   max(haste, swerve).clamp(0.0, 1.0)
+}
+
+// The same on the way round a boulder. The turning isn't her doing, and since the way round is half
+// as long again, it takes that much more speed to keep up with a glide. A dash is as rough as ever.
+pub fn detour_churn(velocity: Vector) -> F64 {
+  ((velocity.length() - 1.5 * gliding_speed) / 65.0).clamp(0.0, 1.0)
 }
 
 expect churn(Vector { x: 100.0 }, Vector { x: 100.0, y: 3.0 }) == 0.0

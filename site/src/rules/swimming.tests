@@ -15,7 +15,7 @@ fn beside_seat(distance: F64) -> Vector {
 test "an elder climbs into a seat from 28 units away, and no further" {
   (distance, is_in_reach) = each((0.0, true), (27.9, true), (28.1, false), (80.0, false))
   seat = Spot { place: spring.seats[2], seat: 2 }
-  move = elder_move(swimmer(:goro, beside_seat(distance)), seat, spring.shore, Vector {})
+  move = elder_move(swimmer(:goro, beside_seat(distance)), seat, spring.shore, [], Vector {})
   expect (move == :sit(2, seat.place)) == is_in_reach
 }
 
@@ -43,7 +43,7 @@ test "with no wish, an elder goes at the current's speed and in its direction" (
   shore = Pool(number).shore
   var elder = swimmer(character, middle)
   for _ in 0..60 {
-    elder = elder.after(elder_move(elder, none, shore, current), [])
+    elder = elder.after(elder_move(elder, none, shore, [], current), [], [])
   }
 
   expect elder.velocity.distance_to(current) < 0.001
@@ -64,10 +64,26 @@ test "an elder swims to what she chose against any current, and never outdoes he
   var elder = swimmer(character, shore.place(F64(from).to_radians(), 0.9))
   for _ in 0..500 {
     was = elder.position
-    elder = elder.after(elder_move(elder, Spot { place: goal }, shore, current), [])
+    elder = elder.after(elder_move(elder, Spot { place: goal }, shore, [], current), [], [])
     expect was.distance_to(elder.position) <= character.pace / 30.0 + 0.001
     expect shore.extent(elder.position) <= 0.9301
   }
 
   expect elder.position.distance_to(goal) < 0.1
+}
+
+test "an elder who meets a boulder head on slides round it, whether she swims or drifts" {
+  (character, is_drifting) = (each(Character.all), each(false, true))
+  rock = Boulder { center: middle, radius: 56.0 }
+  wish = if is_drifting { none } else { some(Spot { place: middle + Vector { x: 120.0 } }) }
+  var elder = swimmer(character, middle - Vector { x: 120.0 })
+  for _ in 0..400 {
+    was = elder.position
+    elder =
+      elder.after(elder_move(elder, wish, spring.shore, [rock], Vector { x: 25.0 }), [], [rock])
+    expect was.distance_to(elder.position) <= character.pace / 30.0 + 0.001
+    expect elder.position.distance_to(middle) >= 56.0
+  }
+
+  expect elder.position.x > middle.x + 100.0
 }

@@ -1,4 +1,5 @@
 // Rank, and who may sit where. Only this file can change a monkey.
+import ./boulder { Boulder }
 import ./cast { Character }
 import ./vector { Vector }
 
@@ -89,7 +90,7 @@ pub spec fn respects_rank(before: Troop, after: Troop, mover: Int) -> Bool {
 }
 
 // A monkey who tries a senior's seat, or one that a senior is at, stays as she was.
-pub fn Troop.make(edit self, who: Int, move: Move) {
+pub fn Troop.make(edit self, who: Int, move: Move, boulders: [Boulder] = []) {
   require 0 <= who < @monkeys.size
   claim respects_rank(old self, self, who)
 
@@ -108,9 +109,12 @@ pub fn Troop.make(edit self, who: Int, move: Move) {
     if is_seniors { identical(self, old self) } else { @monkeys[who].seat == seat }
   }
 
-  claim identical(@monkeys[who], (old @monkeys[who]).after(move, (old self).seniors_of(who)))
+  claim identical(
+    @monkeys[who],
+    (old @monkeys[who]).after(move, (old self).seniors_of(who), boulders),
+  )
 
-  moved = @monkeys[who].after(move, @seniors_of(who))
+  moved = @monkeys[who].after(move, @seniors_of(who), boulders)
   if moved.seat is some(seat) and @sitter(seat) is some(junior) and junior != who {
     @monkeys[junior] = Monkey { ..@monkeys[junior], seat: none, ticks: 0 }
   }
@@ -125,23 +129,27 @@ pub spec fn is_clear_of(monkey: Monkey, seniors: [Monkey], place: Vector) -> Boo
 }
 
 // How a move leaves the monkey who makes it.
-pub fn Monkey.after(self, move: Move, seniors: [Monkey]) -> Monkey {
+pub fn Monkey.after(self, move: Move, seniors: [Monkey], boulders: [Boulder]) -> Monkey {
   claim result.rank == @rank and result.character == @character
 
-  // A swimmer gets just where she's going, unless she'd touch a senior there.
+  // A swimmer gets just where she's going, unless she'd touch a senior there or a boulder is in the
+  // way.
   claim if move is :swim(place, velocity) {
-    identical(result.velocity, velocity)
-      and (identical(result.position, place) or not is_clear_of(self, seniors, place))
+    is_free =
+      is_clear_of(self, seniors, place) and boulder.is_clear_line(boulders, @position, place)
+    identical(result.velocity, velocity) and (identical(result.position, place) or not is_free)
   }
 
   match move {
-    :swim(place, velocity) => @moved(@clear_of(seniors, place), velocity, none)
+    :swim(place, velocity) => @moved(@clear_of(seniors, place), velocity, none, boulders)
     :sit(seat, place) if not @may_sit(seat, place, seniors) => self
-    :sit(seat, place) => @moved(@position + (place - @position) * 0.2, Vector {}, seat)
+    :sit(seat, place) => @moved(@position + (place - @position) * 0.2, Vector {}, seat, boulders)
   }
 }
 
-fn Monkey.moved(self, position: Vector, velocity: Vector, seat: Int?) -> Monkey {
+// The boulders have the last word, so that not even a nudge can put her inside one.
+fn Monkey.moved(self, place: Vector, velocity: Vector, seat: Int?, boulders: [Boulder]) -> Monkey {
+  position = boulder.step(boulders, @position, place)
   Monkey { ..self, position, velocity, seat, ticks: if seat == @seat { @ticks + 1 } else { 0 } }
 }
 

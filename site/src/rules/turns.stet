@@ -30,7 +30,7 @@ pub spec fn after_turn(round: Round, who: Int, seniors: [Monkey]) -> Monkey {
   elder = made_way(round.troop.monkeys[who], seniors)
   wish = feeling.wish(elder, seniors, round.pool, round.water)
   current = calm_velocity(round.pool, grid.cell_at(elder.position))
-  move = swimming.elder_move(elder, wish, round.pool.shore, current)
+  move = swimming.elder_move(elder, wish, round.pool.shore, round.pool.boulders, current)
 
   // She only tries a seat that she may have, so she's never refused and left as she was.
   prove if move is :sit(seat, place) {
@@ -46,7 +46,7 @@ pub spec fn after_turn(round: Round, who: Int, seniors: [Monkey]) -> Monkey {
       and elder.may_sit(seat, place, seniors)
   }
 
-  elder.after(move, seniors)
+  elder.after(move, seniors, round.pool.boulders)
 }
 
 pub spec fn elders_took_turns(before: Round, after: Troop) -> Bool {
@@ -62,7 +62,7 @@ pub spec fn youngster_took_turn(before: Round, after: Troop, aim: Vector?) -> Bo
   youngster = made_way(was, elders)
   current = before.currents.velocity(grid.cell_at(youngster.position))
   move = swimming.youngster_move(youngster, elders, aim, before.pool, before.water, current)
-  identical(now, youngster.after(move, elders))
+  identical(now, youngster.after(move, elders, before.pool.boulders))
 }
 
 pub spec fn keeps_ranks(before: Troop, after: Troop) -> Bool {
