@@ -1,4 +1,5 @@
 // How a monkey decides where to go, from the water that she can feel.
+import ./boulder { Boulder, is_clear_line }
 import ./grid { Cell }
 import ./pool { Pool }
 import ./ticks { ticks_a_second }
@@ -69,9 +70,21 @@ fn can_feel(monkey: Monkey, cell: Cell) -> Bool {
     or cell.center().distance_to(monkey.position) <= monkey.character.reach
 }
 
+// Nothing hides her own cell from her, and any other goes by its middle.
+pub fn is_in_view(monkey: Monkey, cell: Cell, boulders: [Boulder]) -> Bool {
+  cell == grid.cell_at(monkey.position) or is_clear_line(boulders, monkey.position, cell.center())
+}
+
+// She notices a place that's nearby, if no boulder hides either it or the cell that it's in.
+pub spec fn notices(monkey: Monkey, place: Vector, pool: Pool) -> Bool {
+  is_nearby(monkey, grid.cell_at(place))
+    and is_in_view(monkey, grid.cell_at(place), pool.boulders)
+    and is_clear_line(pool.boulders, monkey.position, place)
+}
+
 // Where the monkey would like to be, or none if nowhere tempts her.
 pub fn wish(monkey: Monkey, seniors: [Monkey], pool: Pool, water: Water) -> Spot? {
-  claim if result is some(spot) { is_nearby(monkey, grid.cell_at(spot.place)) }
+  claim if result is some(spot) { notices(monkey, spot.place, pool) }
   claim if result is some(spot) { is_open_to_her(monkey, spot, seniors, pool) }
 
   // She only swims to open water, or leaves her seat, for somewhere warmer than where she is.
@@ -126,20 +139,23 @@ pub spec fn is_open_to_her(monkey: Monkey, spot: Spot, seniors: [Monkey], pool: 
 
 pub spec fn feels_own_seat(monkey: Monkey, pool: Pool) -> Bool {
   seat = monkey.seat else return false
-  0 <= seat < pool.seats.size and is_nearby(monkey, grid.cell_at(pool.seats[seat]))
+  0 <= seat < pool.seats.size and notices(monkey, pool.seats[seat], pool)
 }
 
 fn feel(spots: [Spot], water: Water) -> List<Felt> {
   spots.map(spot => Felt { spot, warmth: water.at(grid.cell_at(spot.place)) })
 }
 
-pub spec fn feel_alike(monkey: Monkey, one: Water, other: Water) -> Bool {
+pub spec fn feel_alike(monkey: Monkey, pool: Pool, one: Water, other: Water) -> Bool {
   every cell: Cell {
-    if is_nearby(monkey, cell) { one.at(cell) == other.at(cell) }
+    if is_nearby(monkey, cell) and is_in_view(monkey, cell, pool.boulders) {
+      one.at(cell) == other.at(cell)
+    }
   }
 }
 
-// However the water beyond a monkey's reach is changed, she wishes for the same thing.
+// However the water beyond a monkey's reach, or behind a boulder, is changed, she wishes for the
+// same thing.
 pub proof fn far_water_is_ignored(
   monkey: Monkey,
   seniors: [Monkey],
@@ -147,10 +163,10 @@ pub proof fn far_water_is_ignored(
   one: Water,
   other: Water,
 ) {
-  require feel_alike(monkey, one, other)
+  require feel_alike(monkey, pool, one, other)
   claim identical(wish(monkey, seniors, pool, one), wish(monkey, seniors, pool, other))
 
-  // She reads the water only where she is and at these spots, which are all nearby.
+  // She reads the water only where she is and at these spots, which are all nearby and in view.
   spots = spots_in_reach(monkey, seniors, pool)
 
   // So each spot feels the same in both.
@@ -161,10 +177,10 @@ pub proof fn far_water_is_ignored(
 }
 
 fn spots_in_reach(monkey: Monkey, seniors: [Monkey], pool: Pool) -> List<Spot> {
-  claim every spot in result { is_nearby(monkey, grid.cell_at(spot.place)) }
+  claim every spot in result { notices(monkey, spot.place, pool) }
   claim every spot in result { is_open_to_her(monkey, spot, seniors, pool) }
   claim every seat, place in pool.seats {
-    if is_nearby(monkey, grid.cell_at(place)) and monkey.may_sit(seat, place, seniors) {
+    if notices(monkey, place, pool) and monkey.may_sit(seat, place, seniors) {
       any spot in result { spot.seat == seat }
     }
   }
@@ -185,7 +201,12 @@ fn spots_in_reach(monkey: Monkey, seniors: [Monkey], pool: Pool) -> List<Spot> {
     if monkey.may_sit(seat, place, seniors) { spots.push(Spot { place, seat }) }
   }
 
-  spots.filter(spot => can_feel(monkey, grid.cell_at(spot.place)))
+  spots.filter(spot => {
+    cell = grid.cell_at(spot.place)
+    can_feel(monkey, cell)
+      and is_in_view(monkey, cell, pool.boulders)
+      and is_clear_line(pool.boulders, monkey.position, spot.place)
+  })
 }
 
 fn is_open_water(spring: Pool, place: Vector) -> Bool {

@@ -103,3 +103,26 @@ test "a fresh swimmer in the warmest water doesn't leave it for a cold seat" {
   place = grid.cell_at(inward(70.0)).center()
   expect wish_of(troop, 0, warmed_at(place, 0.9)) is none
 }
+
+test "a rested elder stays put for hot water behind a boulder, and gets up for it in plain view" {
+  seat = spring.seats[ledge]
+  ume = Monkey { character: :ume, rank: 1, position: seat, seat: ledge, ticks: 600 }
+  rocky = Pool { ..spring, boulders: [Boulder { center: inward(68.0), radius: 35.0 }] }
+  (turn, stays) = each((0.0, true), (0.9, false))
+  patch = seat + Vector.from_angle((shore.middle - seat).angle() + turn) * 120.0
+
+  // The water is at 36 degrees, and the middle of the patch at 43.
+  var water = Water()
+  water.feed(seat, 1e9, 0.2)
+  water.feed(grid.cell_at(patch).center(), 18.0, 0.875)
+  expect (wish(ume, [], rocky, water)?.seat == ledge) == stays
+  expect wish(ume, [], spring, water) is some(Spot { seat: none, .. })
+}
+
+test "a weary swimmer doesn't feel a warm seat behind a boulder" {
+  ume = Monkey { character: :ume, rank: 1, position: inward(120.0), ticks: 600 }
+  rocky = Pool { ..spring, boulders: [Boulder { center: inward(68.0), radius: 35.0 }] }
+  water = warmed_at(spring.seats[ledge], 0.8)
+  expect wish(ume, [], spring, water)?.seat == ledge
+  expect wish(ume, [], rocky, water) is none
+}

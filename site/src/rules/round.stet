@@ -167,10 +167,9 @@ fn Round.move_elders(edit self) {
       boulders: @pool.boulders,
     )
     prove if wish is some(spot) and elder.seat is not none and spot.seat != elder.seat {
-      turns.feels_warmer_water(old @troop.monkeys[who], @water)
+      turns.feels_warmer_water(old @troop.monkeys[who], @pool, @water)
     } by {
-      prove wish is some(spot)
-        and feeling.is_nearby(old @troop.monkeys[who], grid.cell_at(spot.place))
+      prove wish is some(spot) and feeling.notices(old @troop.monkeys[who], spot.place, @pool)
     }
 
     prove if turns.is_settled(elder, @pool) { wish is not none }

@@ -105,7 +105,7 @@ pub spec fn left_with_cause(before: Round, after: Troop) -> Bool {
 pub spec fn had_cause(before: Round, was: Monkey, now: Monkey, seniors: [Monkey]) -> Bool {
   is_outranked = any senior in seniors { senior.seat == was.seat and senior.rank > was.rank }
   if is_settled(was, before.pool) {
-    now.seat == was.seat or is_outranked or feels_warmer_water(was, before.water)
+    now.seat == was.seat or is_outranked or feels_warmer_water(was, before.pool, before.water)
   }
 }
 
@@ -114,14 +114,14 @@ pub spec fn is_settled(monkey: Monkey, pool: Pool) -> Bool {
   feeling.feels_own_seat(monkey, pool) and is_beside(monkey, pool.seats[seat])
 }
 
-pub spec fn feels_warmer_water(monkey: Monkey, water: Water) -> Bool {
+pub spec fn feels_warmer_water(monkey: Monkey, pool: Pool, water: Water) -> Bool {
   any cell: Cell {
-    feeling.is_nearby(monkey, cell) and water.at(cell) > water.at(grid.cell_at(monkey.position))
+    feeling.is_nearby(monkey, cell) and feeling.is_in_view(monkey, cell, pool.boulders) and water.at(cell) > water.at(grid.cell_at(monkey.position))
   }
 }
 
 // Take two rounds with the same pool, which agree on the elders from `who` up and on the warmth
-// that's near them. Those elders end the tick alike in both, wherever their juniors are, however
+// that's near them and in their view. Those elders end the tick alike in both, wherever their juniors are, however
 // the player has stirred the currents, and however warm the rest of the water is.
 pub proof fn juniors_and_far_water_move_no_elder(
   one: Round,
@@ -135,7 +135,7 @@ pub proof fn juniors_and_far_water_move_no_elder(
   require 1 <= who <= one.troop.monkeys.size and one.troop.monkeys.size == other.troop.monkeys.size
   require every i in who..one.troop.monkeys.size {
     identical(one.troop.monkeys[i], other.troop.monkeys[i])
-      and feel_alike(one.troop.monkeys[i], one.water, other.water)
+      and feel_alike(one.troop.monkeys[i], one.pool, one.water, other.water)
   }
 
   claim identical(one_after.monkeys[who..], other_after.monkeys[who..])
