@@ -3,8 +3,10 @@
 // The motion is kept as a stream function, which is a landscape whose contours the water follows,
 // faster where they're closer. Water that moves in this way never piles up or drains away, so there
 // is no pressure to solve for.
+import ./boulder { Boulder }
 import ./grid { Cell, cell_count, cell_size, columns, rows }
 import ./pool { Pool }
+import ./terrain
 import ./vector { Vector }
 
 const circling = 4200.0
@@ -15,7 +17,8 @@ const faintest_spin = 40.0
 
 data Eddy { place: Vector, spin: F64 }
 
-// `openness` falls to 0 at the shore, which keeps eddies from running into the rocks.
+// `openness` falls to 0 at the shore and at each boulder, which keeps eddies from running into the
+// rocks.
 pub type Currents {
   calm: List<F64>,
   openness: List<F64>,
@@ -27,13 +30,37 @@ pub type Currents {
   claim @stream.size == cell_count
 
 pub fn Currents.new(pool: Pool) -> Currents {
-  extents = List.filled_by(cell_count, index => pool.shore.extent(grid.nth_cell(index).center()))
   calm = List.filled_by(cell_count, index => calm_stream(pool, grid.nth_cell(index).center()))
-  openness = extents.map(extent => ((1.0 - extent) * 8.0).clamp(0.0, 1.0))
+  openness = List.filled_by(cell_count, index => openness_at(pool, grid.nth_cell(index).center()))
   Currents { calm, openness, stream: calm }
 }
 
+fn openness_at(pool: Pool, place: Vector) -> F64 {
+  var openness = ((1.0 - pool.shore.extent(place)) * 8.0).clamp(0.0, 1.0)
+  for boulder in pool.boulders { openness *= 1.0 - sway(boulder, place) }
+  openness
+}
+
+// A boulder's hold on the water, from 1 at its edge to 0 before the next boulder or the bank.
+fn sway(boulder: Boulder, place: Vector) -> F64 {
+  nearness = (1.0 - boulder.gap_to(place) / terrain.passage).clamp(0.0, 1.0)
+  nearness * nearness
+}
+
+// The landscape is level under each boulder, so the contours go round it.
 fn calm_stream(pool: Pool, place: Vector) -> F64 {
+  var height = circling_stream(pool, place)
+  for boulder in pool.boulders {
+    part = sway(boulder, place)
+    if part > 0.0 {
+      height += (circling_stream(pool, boulder.center) - height) * part
+    }
+  }
+
+  height
+}
+
+fn circling_stream(pool: Pool, place: Vector) -> F64 {
   extent = pool.shore.extent(place)
   -pool.turning * circling * min(extent * extent, 1.2)
 }

@@ -33,3 +33,24 @@ test "the circling that carries an elder is how the water moves when nobody stir
     expect calm_velocity(spring, cell) == currents.velocity(cell)
   }
 }
+
+test "the water runs along a boulder's edge, and neither it nor an eddy runs through" {
+  spring = Pool(each(1..=12), kind: :mountain)
+  var currents = Currents(spring), across = 0.0, along = 0.0
+  for boulder in spring.boulders {
+    currents.paddle(boulder.center + Vector { x: boulder.radius }, Vector { y: 270.0 }, 1.0)
+  }
+
+  currents.advance(1.0 / 30.0)
+  for boulder in spring.boulders {
+    for touched in grid.patch(boulder.center, boulder.radius + 2.0) {
+      (place, flow) = (touched.cell.center(), currents.velocity(touched.cell))
+      if boulder.gap_to(place) < -cell_size { expect flow.length() < 0.000001 }
+      outward = (place - boulder.center).with_length(1.0)
+      across += flow.dot(outward).abs()
+      along += flow.dot(outward.turned()).abs()
+    }
+  }
+
+  expect across < 0.25 * along
+}

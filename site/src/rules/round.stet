@@ -57,7 +57,12 @@ pub fn Round.new(number: SpringNumber, kind: Kind = :valley) -> Round {
   claim has_warmest_seat_as_best(result)
 
   spring = Pool(number, kind: kind)
-  var round = Round { pool: spring, water: Water(), currents: Currents(spring) }
+  var round = Round {
+    pool: spring,
+    water: Water(boulders: spring.boulders),
+    currents: Currents(spring),
+  }
+
   while round.tick < 0 { round.move_water() }
   round.seat_troop()
   round

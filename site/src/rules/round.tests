@@ -222,7 +222,8 @@ test "the diary has where she was at each tick, and whether she was gliding" {
 // A cold spring with one boulder in the middle. The swimmers' places are measured from there.
 fn around_boulder(radius: F64, swimmers: [(Character, Vector)]) -> Round {
   spring = Pool { ..Pool(1), boulders: [Boulder { center: shore.middle, radius }] }
-  var round = Round { pool: spring, water: Water(), currents: Currents(spring), tick: 0 }
+  water = Water(boulders: spring.boulders)
+  var round = Round { pool: spring, water, currents: Currents(spring), tick: 0 }
   for (character, offset) in swimmers { round.troop.join(character, shore.middle + offset) }
   round
 }

@@ -1,5 +1,6 @@
 // The heat in the spring, and the ways in which it moves. Nothing here clamps a temperature: since
 // this file can't panic, every value that it stores is proved to fit in a Warmth.
+import ./boulder { Boulder, is_clear_line }
 import ./grid { Cell, cell_count, cell_size, columns, rows }
 import ./vector { Vector }
 import ./warmth { Share, Warmth, blend, share, vent_warmth }
@@ -16,9 +17,18 @@ const churned_loss = 0.07
 const ribbon_radius = 27.0
 const splash_radius = 66.0
 
-// The wake is the pocket of water that travels with the swimmer.
-pub type Water { pub readonly cells: List<Warmth>, pub readonly wake: Warmth }
-  claim @cells.size == cell_count
+type CellIndex = Int where 0 <= it < cell_count
+
+// The wake is the pocket of water that travels with the swimmer. `gaps` has the distance from each
+// cell's middle to the nearest boulder, so that most cells needn't look for one. A cell whose
+// middle is in a boulder is dry, and neither takes heat nor gives it.
+pub type Water {
+  pub readonly cells: List<Warmth>,
+  pub readonly wake: Warmth,
+  boulders: List<Boulder>,
+  gaps: List<F64>,
+}
+  claim @cells.size == cell_count and @gaps.size == cell_count
   claim every method except [feed] { adds_no_heat(old self, self) }
 
 pub spec fn Water.is_no_hotter_than(self, limit: Int) -> Bool {
@@ -32,7 +42,16 @@ pub spec fn adds_no_heat(before: Water, after: Water) -> Bool {
   }
 }
 
-pub fn Water.new() -> Water { Water { cells: List.filled(cell_count, 0), wake: 0 } }
+pub fn Water.new(boulders: [Boulder] = []) -> Water {
+  gaps = List.filled_by(cell_count, index => gap_at(boulders, grid.nth_cell(index).center()))
+  Water { cells: List.filled(cell_count, 0), wake: 0, boulders, gaps }
+}
+
+fn gap_at(boulders: [Boulder], place: Vector) -> F64 {
+  var gap = grid.width
+  for boulder in boulders { gap = min(gap, boulder.gap_to(place)) }
+  gap
+}
 
 pub fn Water.at(self, cell: Cell) -> Warmth {
   claim result == @cells[144 * cell.row + cell.column]
@@ -44,6 +63,7 @@ pub fn Water.at(self, cell: Cell) -> Warmth {
 pub fn Water.feed(edit self, vent: Vector, radius: F64, strength: F64) {
   for touched in grid.patch(vent, radius) {
     index = touched.cell.index()
+    if @gaps[index] < 0.0 { continue }
     @cells[index] = blend(@cells[index], vent_warmth, share(strength * touched.weight))
   }
 }
@@ -52,12 +72,24 @@ pub fn Water.feed(edit self, vent: Vector, radius: F64, strength: F64) {
 pub fn Water.flow(edit self, travel: fn(Cell) -> Vector) {
   @cells = List.filled_by(cell_count, index => {
     cell = grid.nth_cell(index)
-    @between_cells(cell.center() - travel(cell))
+    way = travel(cell)
+    is_by_boulder = @gaps[index] < way.x.abs() + way.y.abs() + 1.5 * cell_size
+    @between_cells(cell.center() - way, index, is_by_boulder)
   })
 }
 
-// The warmth at any place, as a blend of the four cells around it.
-fn Water.between_cells(self, place: Vector) -> Warmth {
+// The warmth that one cell gets from another. If a boulder is in the way, it keeps its own.
+fn Water.passed(self, from: CellIndex, to: CellIndex, is_by_boulder: Bool) -> Warmth {
+  @cells[if is_by_boulder and @are_parted(from, to) { to } else { from }]
+}
+
+fn Water.are_parted(self, one: CellIndex, other: CellIndex) -> Bool {
+  @gaps[other] < 0.0
+    or not is_clear_line(@boulders, grid.nth_cell(one).center(), grid.nth_cell(other).center())
+}
+
+// The warmth that a cell gets from any place, as a blend of the four cells around that place.
+fn Water.between_cells(self, place: Vector, to: CellIndex, is_by_boulder: Bool) -> Warmth {
   claim every limit: Int {
     if @is_no_hotter_than(limit) { result <= limit }
   }
@@ -66,8 +98,9 @@ fn Water.between_cells(self, place: Vector) -> Warmth {
   (column, row) = (x.to_int_clamped(0, columns - 2), y.to_int_clamped(0, rows - 2))
   (rightward, downward) = (share(x - F64(column)), share(y - F64(row)))
   index = row * columns + column
-  upper = blend(@cells[index], @cells[index + 1], rightward)
-  lower = blend(@cells[index + columns], @cells[index + columns + 1], rightward)
+  below = index + columns
+  upper = blend(@passed(index, to, is_by_boulder), @passed(index + 1, to, is_by_boulder), rightward)
+  lower = blend(@passed(below, to, is_by_boulder), @passed(below + 1, to, is_by_boulder), rightward)
   blend(upper, lower, downward)
 }
 
@@ -85,10 +118,12 @@ fn Water.around(self, cell: Cell, gap: u8) -> Warmth {
     if @is_no_hotter_than(limit) { result <= limit }
   }
 
-  left = @at(Cell { ..cell, column: max(cell.column - gap, 0) })
-  right = @at(Cell { ..cell, column: min(cell.column + gap, columns - 1) })
-  above = @at(Cell { ..cell, row: max(cell.row - gap, 0) })
-  below = @at(Cell { ..cell, row: min(cell.row + gap, rows - 1) })
+  to = cell.index()
+  is_by_boulder = @gaps[to] < F64(gap) * cell_size
+  left = @passed(to - min(gap, cell.column), to, is_by_boulder)
+  right = @passed(to + min(gap, columns - 1 - cell.column), to, is_by_boulder)
+  above = @passed(to - columns * min(gap, cell.row), to, is_by_boulder)
+  below = @passed(to + columns * min(gap, rows - 1 - cell.row), to, is_by_boulder)
   (left + right + above + below) / 4
 }
 
@@ -103,6 +138,7 @@ pub fn Water.stir(edit self, swimmer: Vector, churn: F64) {
 
 fn Water.lay_ribbon(edit self, swimmer: Vector, strength: F64) {
   for touched in grid.patch(swimmer, ribbon_radius) {
+    if not is_clear_line(@boulders, swimmer, touched.cell.center()) { continue }
     here = @at(touched.cell)
     portion = share(0.5 * strength * touched.weight)
     @cells[touched.cell.index()] = blend(here, max(here, @wake), portion)
@@ -113,6 +149,7 @@ fn Water.lay_ribbon(edit self, swimmer: Vector, strength: F64) {
 fn Water.splash(edit self, swimmer: Vector, churn: F64) {
   for touched in grid.patch(swimmer, splash_radius) {
     cell = touched.cell
+    if not is_clear_line(@boulders, swimmer, cell.center()) { continue }
     portion = share(0.4 * churn * touched.weight)
     @cells[cell.index()] = blend(@at(cell), @around(cell, 9), portion)
   }

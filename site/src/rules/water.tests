@@ -64,3 +64,49 @@ test "no stroke or current, however wild, raises the hottest water" (
   water.flow(_ => travel)
   expect hottest(water) <= peak
 }
+
+// This one is as small as they come, and its edge is 5 units east of the vent.
+const rock = Boulder { center: vent + Vector { x: 40.0 }, radius: 35.0 }
+
+test "no ribbon or splash changes the water behind a boulder, or draws on it" {
+  churn = each(0.0, 0.5, 1.0)
+  var water = Water(boulders: [rock])
+  water.feed(vent, 30.0, 1.0)
+  var hot_behind = copy water
+  hot_behind.feed(vent + Vector { x: 78.0 }, 8.0, 1.0)
+  before = copy hot_behind
+  for _ in 0..10 {
+    water.stir(vent, churn)
+    hot_behind.stir(vent, churn)
+  }
+
+  expect hot_behind.cells != before.cells
+  for index, warmth in hot_behind.cells {
+    is_hidden = rock.blocks(vent, grid.nth_cell(index).center())
+    expect warmth == if is_hidden { before.cells[index] } else { water.cells[index] }
+  }
+}
+
+test "no current, however strong, carries heat through a boulder" {
+  travel = Vector { x: each(2.0, 9.0, 90.0) }
+  var water = Water(boulders: [rock])
+  water.feed(vent, 20.0, 1.0)
+  for _ in 0..60 {
+    water.flow(_ => travel)
+    expect warmth_at(water, vent.x + 90.0) == 0
+  }
+}
+
+test "a boulder takes no heat, and doesn't cool the water beside it" {
+  var water = Water(boulders: [rock])
+  water.feed(vent, 1e12, 0.5)
+  for _ in 0..20 {
+    water.flow(_ => Vector { x: 2.0, y: -1.0 })
+    water.settle()
+  }
+
+  expect water.cells[0] > 45_000
+  for index, warmth in water.cells {
+    expect warmth == if rock.holds(grid.nth_cell(index).center()) { 0 } else { water.cells[0] }
+  }
+}
