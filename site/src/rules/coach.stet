@@ -10,6 +10,9 @@ const tempting_wake = 68_000
 // A cooler wake than this won't keep anyone following.
 const spent_wake = 35_000
 
+// A cooler wake than this reads 34.0 °C, and has nothing left to lose.
+const empty_wake = 500
+
 // A swimmer who is this near the best seat will soon be in it.
 const threatening_distance = 230.0
 
@@ -17,12 +20,15 @@ pub type Hint =
   | fill_wake
   | pass_by(Character)
   | lead_away(Character)
+  | snowmelt
   | take_seat
   | enjoy
   | beware(Character)
   | turned_out(Character)
 
 pub fn hint(round: Round) -> Hint {
+  if round.chill() > 0.0 and round.water.wake >= empty_wake { return :snowmelt }
+
   rival = top_rival(round)
   match round.holder() {
     some(0) => if rival is some(elder) { :beware(elder.character) } else { :enjoy }
@@ -64,6 +70,7 @@ pub fn Hint.words(self) -> Text {
     :fill_wake => "Swim over the great vent to fill her wake with heat."
     :pass_by(elder) => "Now glide slowly past {elder.title}."
     :lead_away(elder) => "{elder.title} is in the water. Lead the way across the pool."
+    :snowmelt => "The snowmelt is draining her wake. Carry heat round it."
     :take_seat => "The best seat is free. Dash for it, and stop there!"
     :enjoy => "Ahh. The best seat is hers."
     :beware(elder) => "Enjoy it while it lasts. {elder.title} is close."

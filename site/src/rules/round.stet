@@ -3,9 +3,10 @@ import ./cast
 import ./currents { Currents, calm_velocity }
 import ./diary { Diary, Entry }
 import ./feeling
-import ./grid
+import ./grid { Touched }
 import ./pool { Kind, Pool, SpringNumber }
 import ./shore
+import ./snowmelt
 import ./swimming
 import ./ticks { tick_seconds, ticks_a_second }
 import ./troop { Monkey, Troop }
@@ -44,6 +45,7 @@ pub type Round {
   pub readonly tick: Int = -warm_up_ticks,
   pub readonly churn: F64 = 0.0,
   detour_ticks: Int = 0,
+  icy_cells: List<Touched> = [],
 }
   // However the water is stirred, the best seat stays the best seat, and ranks stay as they are.
   claim every pub method {
@@ -61,6 +63,7 @@ pub fn Round.new(number: SpringNumber, kind: Kind = :valley) -> Round {
     pool: spring,
     water: Water(boulders: spring.boulders),
     currents: Currents(spring),
+    icy_cells: snowmelt.icy_cells(spring.streams),
   }
 
   while round.tick < 0 { round.move_water() }
@@ -95,6 +98,9 @@ pub fn Round.youngster(self) -> Monkey { @troop.monkeys[0] }
 pub fn Round.holder(self) -> Int? { @troop.sitter(@best_seat) }
 pub fn Round.is_gliding(self) -> Bool { @churn < 0.08 }
 pub fn Round.score(self) -> Size { @diary.ticks_in_best_seat(0) }
+
+// How icy the snowmelt is where the youngster is.
+pub fn Round.chill(self) -> F64 { snowmelt.chill_at(@pool.streams, @youngster().position) }
 
 pub fn Round.mean_warmth(self, seat: Int) -> Warmth {
   @diary.heat_map()[grid.cell_at(@pool.seats[seat]).index()]
@@ -219,6 +225,7 @@ fn Round.paddle(edit self, aim: Vector?) {
 
   @churn += (roughness - @churn) * 0.25
   @currents.paddle(youngster.position, youngster.velocity, tick_seconds)
+  @water.chill_wake(@chill())
   @water.stir(youngster.position, @churn)
 }
 
@@ -226,6 +233,7 @@ fn Round.move_water(edit self) {
   @currents.advance(tick_seconds)
   @water.flow(cell => @currents.velocity(cell) * tick_seconds)
   @water.settle()
+  @water.chill(@icy_cells)
   for vent in @pool.vents {
     vigor = vent.vigor(ticks.seconds(@tick))
     @water.feed(vent.place, mouth_radius, mouth_strength * vigor * vigor)

@@ -315,3 +315,53 @@ test "an elder who squeezes her against a boulder doesn't push her in, and isn't
 
   expect nearest < 45.0
 }
+
+// Mame alone in a cold mountain spring, with a full wake, already moving at the given velocity.
+fn with_full_wake(spring: Pool, place: Vector, velocity: Vector) -> Round {
+  var round = Round { pool: spring, water: Water(), currents: Currents(spring), tick: 0 }
+  round.icy_cells = snowmelt.icy_cells(spring.streams)
+  round.troop.join(:mame, place)
+  round.troop.make(0, :swim(place, velocity))
+  round.water.feed(grid.cell_at(place).center(), 4.0, 1.0)
+  for _ in 0..60 { round.water.stir(place, 0.0) }
+  round
+}
+
+test "a glide across a tongue's middle costs half her heat, the hint says so, and she isn't pushed" {
+  set_time_limit(120s)
+  (number, pace) = (each(1..=8), each(50.0, 85.0, 110.0))
+  spring = Pool { ..Pool(number, kind: :mountain), boulders: [] }
+  for stream in spring.streams {
+    across = (stream.tip - stream.mouth).turned().with_length(1.0)
+    start = (stream.mouth + stream.tip) / 2.0 - across * 37.0
+    var round = with_full_wake(spring, start, across * pace)
+    var mild = with_full_wake(Pool { ..spring, streams: [] }, start, across * pace)
+    expect warmth.degrees(round.water.wake).to_fixed(1) == "44.0"
+    while round.youngster().position.distance_to(start) < 74.0 {
+      aim = round.youngster().position + across * (pace / 1.7)
+      round.advance(aim)
+      mild.advance(aim)
+      from_spine = (round.youngster().position.distance_to(start) - 37.0).abs()
+      if from_spine < 35.9 { expect coach.hint(round) == :snowmelt }
+      if from_spine > 36.1 { expect coach.hint(round) != :snowmelt }
+      expect round.youngster() == mild.youngster()
+    }
+
+    expect warmth.degrees(round.water.wake) <= 39.0 and warmth.degrees(mild.water.wake) > 43.0
+  }
+}
+
+test "a tongue keeps its water cold, and the hint is silent about a wake that has no heat" {
+  spring = Pool(1, kind: :mountain)
+  place = (spring.streams[0].mouth + spring.streams[0].tip) / 2.0
+  var round = with_full_wake(spring, place, Vector {})
+  round.water = Water()
+  round.water.chill(round.icy_cells)
+  round.water.chill_wake(1.0)
+  expect round.water == Water() and coach.hint(round) != :snowmelt
+
+  round.water.feed(place, 1e12, 0.5)
+  for _ in 0..ticks_a_second { round.move_water() }
+  expect round.water.at(grid.cell_at(place)) < 5000
+  expect round.water.at(grid.cell_at(shore.middle)) > 45_000
+}

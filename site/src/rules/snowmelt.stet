@@ -1,4 +1,5 @@
 // The streams that run into a mountain spring.
+import ./grid { Touched, cell_count }
 import ./vector { Vector }
 
 // A tongue of icy water reaches from the stream's `mouth`, on the bank, to its `tip`.
@@ -19,6 +20,18 @@ pub fn Stream.chill_at(self, place: Vector) -> F64 {
   room = half_width(offset.dot(spine) / spine.dot(spine))
   aside = offset.dot(spine.turned()).abs() / spine.length()
   if aside < room { 1.0 - (aside * aside) / (room * room) } else { 0.0 }
+}
+
+pub fn chill_at(streams: [Stream], place: Vector) -> F64 {
+  streams.sum(stream => stream.chill_at(place))
+}
+
+// The cells in the tongues, each weighted by how icy it is.
+pub fn icy_cells(streams: [Stream]) -> List<Touched> {
+  List
+    .filled_by(cell_count, index => grid.nth_cell(index))
+    .map(cell => Touched { cell, weight: chill_at(streams, cell.center()) })
+    .filter(touched => touched.weight > 0.0)
 }
 
 // A place is at least this far from the tongue.

@@ -1,7 +1,7 @@
 // The heat in the spring, and the ways in which it moves. Nothing here clamps a temperature: since
 // this file can't panic, every value that it stores is proved to fit in a Warmth.
 import ./boulder { Boulder, is_clear_line }
-import ./grid { Cell, cell_count, cell_size, columns, rows }
+import ./grid { Cell, Touched, cell_count, cell_size, columns, rows }
 import ./vector { Vector }
 import ./warmth { Share, Warmth, blend, share, vent_warmth }
 
@@ -13,6 +13,7 @@ const cooling = share(0.002)
 const gathering = share(0.3)
 const calm_loss = 0.0012
 const churned_loss = 0.07
+const icy_loss = 0.11
 
 const ribbon_radius = 27.0
 const splash_radius = 66.0
@@ -126,6 +127,16 @@ fn Water.around(self, cell: Cell, gap: u8) -> Warmth {
   below = @passed(to + columns * min(gap, rows - 1 - cell.row), to, is_by_boulder)
   (left + right + above + below) / 4
 }
+
+// Snowmelt cools the water that it runs into.
+pub fn Water.chill(edit self, icy_cells: [Touched]) {
+  for touched in icy_cells {
+    @cells[touched.cell.index()] = blend(@at(touched.cell), 0, share(icy_loss * touched.weight))
+  }
+}
+
+// `chill` is how icy it is where the swimmer is, from 0 to 1.
+pub fn Water.chill_wake(edit self, chill: F64) { @wake = blend(@wake, 0, share(icy_loss * chill)) }
 
 // A swimmer passes through. `churn` runs from 0 for a glide to 1 for a wild splash.
 pub fn Water.stir(edit self, swimmer: Vector, churn: F64) {
