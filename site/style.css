@@ -191,6 +191,7 @@ main > header { display: flex; flex-wrap: wrap; gap: 8px; align-items: center; j
 
 .chooser { background: #1d2545; }
 .chooser header { display: flex; align-items: center; justify-content: space-between; }
+.chooser [role="tabpanel"] { display: grid; gap: 12px; margin-top: 12px; padding: 0; }
 .chooser form { display: flex; flex-flow: row wrap; gap: 8px; align-items: end; }
 .chooser form button { align-self: end; }
 .chooser label { flex: 1 1 10em; }

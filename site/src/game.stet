@@ -2,8 +2,8 @@
 import router
 import storage
 import ./controls
-import ./rules/pool { SpringNumber, last_spring }
-import ./rules/records { Records }
+import ./rules/pool { Kind, SpringNumber, last_spring }
+import ./rules/records { Records, Score }
 import ./rules/round { Round }
 import ./rules/ticks { tick_seconds }
 
@@ -15,10 +15,12 @@ pub type Phase = ready | playing | paused | over
 pub var phase = Phase.ready
 
 // Warming a spring up takes a moment, so the round is kept as it begins, for another try.
-var untouched = Round(spring_in_address())
+var untouched = round_in_address()
 pub var round = @untouched
 
-pub live records = storage.slot("records", Records())
+// Each kind has a slot of its own. The valley's is the one from before there were two kinds.
+live valley_records = storage.slot("records", Records())
+live mountain_records = storage.slot("mountain_records", Records())
 pub var is_new_record = false
 
 // The time that has passed since the last tick.
@@ -34,17 +36,35 @@ pub fn pause() {
   if @phase == :playing { @phase = :paused }
 }
 
-fn spring_in_address() -> SpringNumber {
-  SpringNumber.of(router.query("spring")?.to_int() else 1) else 1
+pub fn best(kind: Kind, number: SpringNumber) -> Score? {
+  match kind {
+    :valley => @valley_records.value.best(number)
+    :mountain => @mountain_records.value.best(number)
+  }
 }
 
-pub fn visit(number: SpringNumber) {
-  @untouched = Round(number)
-  router.replace("?spring={number}")
+fn round_in_address() -> Round {
+  if number_in_address("mountain") is some(number) { return Round(number, kind: :mountain) }
+  Round(number_in_address("spring") else 1)
+}
+
+fn number_in_address(name: Str) -> SpringNumber? {
+  SpringNumber.of(try router.query(name)?.to_int())
+}
+
+pub fn visit(kind: Kind, number: SpringNumber) {
+  @untouched = Round(number, kind: kind)
+  match kind {
+    :valley => router.replace("?spring={number}")
+    :mountain => router.replace("?mountain={number}")
+  }
+
   restart()
 }
 
-pub fn visit_next() { visit(@round.pool.number % last_spring + 1) }
+pub fn visit_next() {
+  visit(@round.pool.kind, @round.pool.number % last_spring + 1)
+}
 
 pub fn restart() {
   @round = @untouched
@@ -71,7 +91,11 @@ task keep_time {
 
 fn finish() {
   (number, score) = (@round.pool.number, @round.score())
-  @is_new_record = @records.change(it => it.add(number, score))
+  @is_new_record = match @round.pool.kind {
+    :valley => @valley_records.change(it => it.add(number, score))
+    :mountain => @mountain_records.change(it => it.add(number, score))
+  }
+
   @phase = :over
 }
 

@@ -68,9 +68,9 @@ test "with the longest label on the spring's button, the toolbar fits any window
   set_time_limit(120s)
   tab = open_blank_tab()
   if each(false, true) { tab.add_touch_screen() }
-  tab.visit("/?spring=9999")
+  tab.visit("/?mountain=9999")
   tab.set_frame_rate(5)
-  tab.store(:local, "records", `{"best_scores":[[9999,2400]]}`)
+  tab.store(:local, "mountain_records", `{"best_scores":[[9999,2400]]}`)
   expect tab.texts(css(".spring small")) == ["best 80.0 s"]
   for (width, height) in [(360, 640), (320, 568), (667, 375), (740, 340), (1000, 700)] {
     tab.resize(width, height)

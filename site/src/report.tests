@@ -76,7 +76,7 @@ test "her time in the seat is counted, drawn on the timeline, and kept as a reco
   expect tab.is_visible("Your best here yet")
 
   tab.click("Next spring")
-  expect tab.texts(css(".spring")) == ["Spring 2"] and gauge(tab, "score") == "0.0 s"
+  expect tab.texts(css(".spring")) == ["Valley 2"] and gauge(tab, "score") == "0.0 s"
   tab.visit("/?spring=1")
   expect tab.texts(css(".spring small")) == ["best {total}"]
 }
@@ -141,6 +141,20 @@ test "a record goes under the spring that was played, and the first spring follo
   point_at(tab, middle)
   wait(91s)
   expect tab.stored(:local, "records") == `{"best_scores":[[2,30],[9999,0]]}`
+  expect tab.stored(:local, "mountain_records") is none
   tab.click("Next spring")
-  expect tab.texts(css(".spring")) == ["Spring 1"] and tab.address() == "/?spring=1"
+  expect tab.texts(css(".spring")) == ["Valley 1"] and tab.address() == "/?spring=1"
+}
+
+test "a mountain round leaves the valley's records alone, and the next spring is a mountain one" {
+  set_time_limit(5m)
+  tab = browsing.open("/?mountain=9999")
+  tab.store(:local, "records", `{"best_scores":[[2,30]]}`)
+  tab.click("Start paddling")
+  point_at(tab, middle)
+  wait(91s)
+  expect tab.stored(:local, "records") == `{"best_scores":[[2,30]]}`
+  expect tab.stored(:local, "mountain_records") == `{"best_scores":[[9999,0]]}`
+  tab.click("Next spring")
+  expect tab.texts(css(".spring")) == ["Mountain 1"] and tab.address() == "/?mountain=1"
 }

@@ -8,8 +8,18 @@ with test_tabs
 
 test "the address picks the spring, and a number that isn't one gives the first" {
   set_time_limit(120s)
-  (query, name) = each(("42", "Spring 42"), ("0", "Spring 1"), ("soup", "Spring 1"))
-  expect open("/?spring={query}").texts(css(".spring")) == [name]
+  (query, name) = each(
+    ("", "Valley 1"),
+    ("?spring=42", "Valley 42"),
+    ("?spring=0", "Valley 1"),
+    ("?spring=soup", "Valley 1"),
+    ("?mountain=42", "Mountain 42"),
+    ("?spring=7&mountain=42", "Mountain 42"),
+    ("?spring=7&mountain=0", "Valley 7"),
+    ("?mountain=10000", "Valley 1"),
+    ("?mountain=x", "Valley 1"),
+  )
+  expect open("/{query}").texts(css(".spring")) == [name]
 }
 
 // The tests of the rules run as native code, and this one checks the page's JavaScript.
@@ -59,7 +69,7 @@ test "a typed number has to be that of a spring" {
 
   tab.type(css("input"), "9999")
   tab.press("enter")
-  expect tab.texts(css(".spring")) == ["Spring 9999"] and tab.count(css("dialog")) == 0
+  expect tab.texts(css(".spring")) == ["Valley 9999"] and tab.count(css("dialog")) == 0
 }
 
 test "saved records show on their own springs, and damaged ones are ignored" {
@@ -73,5 +83,28 @@ test "saved records show on their own springs, and damaged ones are ignored" {
 
   tab.store(:local, "records", `{"best_scores":[[1,-5]]}`)
   tab.reload()
-  expect tab.texts(css(".spring")) == ["Spring 1"]
+  expect tab.texts(css(".spring")) == ["Valley 1"]
+}
+
+test "the chooser opens on the kind in play, and has tiles, a number and a surprise for each" {
+  set_time_limit(120s)
+  (from, kind, name) =
+    each(("?spring=3", "Mountain", "mountain"), ("?mountain=3", "Valley", "spring"))
+  tab = open("/{from}")
+  tab.click(css(".spring"))
+  expect tab.count(css(".tiles [aria-current=true]")) == 1
+  tab.click("{kind} springs")
+  expect tab.count(css(".tiles [aria-current=true]")) == 0
+  expect tab.texts(css(".tiles b")) == List.filled_by(12, i => "{kind} {i + 1}")
+  tab.click(css(".tiles button:nth-child(3)"))
+  expect tab.address() == "/?{name}=3" and tab.texts(css(".spring")) == ["{kind} 3"]
+
+  tab.click(css(".spring"))
+  tab.type(css("input"), "777")
+  tab.click("Go")
+  expect tab.address() == "/?{name}=777"
+
+  tab.click(css(".spring"))
+  tab.click("Surprise me")
+  expect tab.address().starts_with("/?{name}=") and tab.address() != "/?{name}=777"
 }

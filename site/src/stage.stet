@@ -9,6 +9,7 @@ import ./paint/scene { Scene }
 import ./report { Legend }
 import ./rules/coach
 import ./rules/grid
+import ./rules/pool { Kind }
 
 pub view Stage() {
   <div class="stage">
@@ -55,10 +56,15 @@ fn description() -> Text {
 }
 
 // The scene is set up afresh when any of these changes.
-data Setting { spring: Int, scale: F64, is_over: Bool }
+data Setting { kind: Kind, spring: Int, scale: F64, is_over: Bool }
 
 fn setting_of(canvas: HTMLCanvasElement) -> Setting {
-  Setting { spring: game.round.pool.number, scale: scale_of(canvas), is_over: game.phase == :over }
+  Setting {
+    kind: game.round.pool.kind,
+    spring: game.round.pool.number,
+    scale: scale_of(canvas),
+    is_over: game.phase == :over,
+  }
 }
 
 fn animate(canvas: HTMLCanvasElement) {

@@ -1,4 +1,4 @@
-// The player's best score in each spring that she has finished.
+// The player's best score in each spring of one kind that she has finished.
 import json { Json }
 import ./pool { SpringNumber }
 import ./round { round_ticks }

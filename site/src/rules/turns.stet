@@ -116,13 +116,16 @@ pub spec fn is_settled(monkey: Monkey, pool: Pool) -> Bool {
 
 pub spec fn feels_warmer_water(monkey: Monkey, pool: Pool, water: Water) -> Bool {
   any cell: Cell {
-    feeling.is_nearby(monkey, cell) and feeling.is_in_view(monkey, cell, pool.boulders) and water.at(cell) > water.at(grid.cell_at(monkey.position))
+    feeling.is_nearby(monkey, cell)
+      and feeling.is_in_view(monkey, cell, pool.boulders)
+      and water.at(cell) > water.at(grid.cell_at(monkey.position))
   }
 }
 
 // Take two rounds with the same pool, which agree on the elders from `who` up and on the warmth
-// that's near them and in their view. Those elders end the tick alike in both, wherever their juniors are, however
-// the player has stirred the currents, and however warm the rest of the water is.
+// that's near them and in their view. Those elders end the tick alike in both, wherever their
+// juniors are, however the player has stirred the currents, and however warm the rest of the water
+// is.
 pub proof fn juniors_and_far_water_move_no_elder(
   one: Round,
   one_after: Troop,
