@@ -45,6 +45,9 @@ main {
 
   main .start { position: absolute; top: 60%; left: 50%; translate: -50% 0; width: auto; }
   main .start.high { top: auto; bottom: 58%; }
+  /* A mountain spring has to be read before it's played, so the button keeps to a corner. */
+  main .mountain .start { inset: auto auto 14px 14px; translate: none; }
+  main .mountain .start.high { inset: 4px auto auto 14px; }
   main > .report { grid-row: 2 / 4; }
 
   main .hint, main .legend {
@@ -72,6 +75,11 @@ main {
   /* On a small map the legend would cover the top seats, so it goes underneath. */
   @container (max-width: 660px) {
     main .legend { position: static; translate: none; margin: 6px auto 0; }
+  }
+
+  /* A mountain spring's legend is longer. */
+  @container (max-width: 800px) {
+    main .mountain .legend { position: static; translate: none; margin: 6px auto 0; }
   }
 }
 
@@ -144,6 +152,7 @@ main > header { display: flex; flex-wrap: wrap; gap: 8px; align-items: center; j
 .story { display: flex; gap: 12px; align-items: center; font: italic 1.08rem/1.35 var(--font-heading); }
 .story .portrait { width: 60px; height: 60px; }
 .guide ol { display: grid; gap: 10px; margin: 14px 0; padding-left: 1.4em; color: #d5d9ea; }
+.guide .hazard { margin-bottom: 10px; color: #d5d9ea; font-size: 0.92rem; }
 .guide b, .guide li::marker { color: var(--gold); font-weight: 600; }
 .keys { color: var(--soft); font-size: 0.85rem; }
 
@@ -167,6 +176,10 @@ main > header { display: flex; flex-wrap: wrap; gap: 8px; align-items: center; j
 .legend .ramp { width: 96px; height: 9px; border-radius: 5px; background: var(--ramp); box-shadow: 0 0 0 1px rgb(255 255 255 / 0.3); }
 .legend .line { width: 20px; border-top: 2px solid white; }
 .legend .dotted { border-top-style: dotted; }
+
+.boulder-key, .snowmelt-key { display: inline-block; box-shadow: 0 0 0 1px rgb(215 235 255 / 0.5); }
+.boulder-key { width: 14px; height: 14px; border-radius: 50%; background: radial-gradient(60% 45% at 50% 25%, #e3e9f8 90%, #4f5673); }
+.snowmelt-key { width: 20px; height: 10px; border-radius: 2px 8px 8px 2px; background: #5f96c6; }
 
 .report { display: grid; gap: 10px; }
 .report h2 { margin: 0; outline: none; }

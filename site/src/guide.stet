@@ -1,5 +1,6 @@
 // How to play.
 import widgets/shortcuts
+import ./game
 import ./ladder { Portrait }
 import ./rules/cast
 import ./toolbar
@@ -23,6 +24,16 @@ pub view Guide() {
         " Splash out the trail behind her, stop in the gold ring, and soak until someone turns her out."
       </li>
     </ol>
+    if game.round.pool.kind == :mountain {
+      <p class="hazard">
+        <span class="boulder-key"></span><b>" Boulders"</b>
+        " turn swimmers and heat aside. An elder can't feel what's behind one, as her dotted ring shows."
+      </p>
+      <p class="hazard">
+        <span class="snowmelt-key"></span><b>" Snowmelt"</b>
+        " drains Mame's wake. Carry heat round its icy blue tongues."
+      </p>
+    }
     <p class="keys">"The arrow keys or WASD steer too, and Shift dashes."</p>
     <p class="keys shortcut-list">
       for command in toolbar.commands key command.id {

@@ -77,5 +77,9 @@ pub view Legend() {
     </span>
     <span><span class="line"></span>"glides"</span>
     <span><span class="line dotted"></span>"splashes"</span>
+    if game.round.pool.kind == :mountain {
+      <span><span class="boulder-key"></span>"boulder"</span>
+      <span><span class="snowmelt-key"></span>"snowmelt"</span>
+    }
   </div>
 }

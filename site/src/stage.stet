@@ -12,7 +12,7 @@ import ./rules/grid
 import ./rules/pool { Kind }
 
 pub view Stage() {
-  <div class="stage">
+  <div class="stage {game.round.pool.kind.name}">
     <canvas
       id="pool"
       role="img"

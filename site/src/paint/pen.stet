@@ -51,6 +51,13 @@ pub fn glow(pen: Pen, center: Vector, radius: F64, rgb: Str, opacity: F64) {
   pen.fill_rect(center.x - radius, center.y - radius, radius * 2.0, radius * 2.0)
 }
 
+// Begins a new path, which runs straight from corner to corner and back to the first.
+pub fn trace_polygon(pen: Pen, corners: [Vector]) {
+  pen.begin_path()
+  for corner in corners { pen.line_to(corner.x, corner.y) }
+  pen.close_path()
+}
+
 // Adds a smooth closed curve to the path, which bends toward each of the corners in turn.
 pub fn trace_blob(pen: Pen, corners: [Vector]) {
   start = (corners[corners.size - 1] + corners[0]) / 2.0

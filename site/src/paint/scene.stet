@@ -15,6 +15,7 @@ import ./labels
 import ./monkey
 import ./pen { Pen }
 import ./scenery
+import ./streams
 import ./weather { Weather }
 
 const isotherms: List<Warmth> = [3000, 10_000, 30_000, 50_000, 70_000]
@@ -53,6 +54,7 @@ pub fn Scene.paint(self, round: Round, aim: Vector?, spare_seconds: F64) {
   fixtures.paint_vents(@pen, round, @time)
   cues.paint_reaches(@pen, round)
   @pen.draw_image(@scenery, 0, 0, grid.width, grid.height)
+  streams.paint_ice(@pen, round.pool.streams, @time)
   fixtures.paint_lantern(@pen, round, @time)
   @weather.paint_steam(@pen, round)
   @weather.paint_snowfall(@pen, @time)
@@ -81,6 +83,7 @@ fn Scene.paint_troop(self, round: Round, spare_seconds: F64) {
 pub fn Scene.paint_heat_map(self, round: Round) {
   @heat.paint(@pen, round.diary.heat_map(), chart.isotherms)
   @pen.draw_image(@scenery, 0, 0, grid.width, grid.height)
+  streams.paint_ice(@pen, round.pool.streams, 0.0)
   chart.paint_path(@pen, round.diary.entries)
   chart.paint_seats(@pen, round, @letter_size())
 }

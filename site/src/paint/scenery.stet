@@ -1,5 +1,5 @@
-// The snow, rocks and trees around the pool. They never move, so they're painted once, on a layer
-// that has a hole where the water is.
+// The snow, rocks and trees around the pool, and its boulders and streams. They never move, so
+// they're painted once, on a layer that has a hole where the water is.
 import browser
 import math { tau }
 import random { Rng }
@@ -8,7 +8,9 @@ import ../rules/grid
 import ../rules/pool { Pool }
 import ../rules/shore
 import ../rules/vector { Vector }
+import ./boulders
 import ./pen { Pen, blob, disc, fill, glow, new_layer, oval, trace_blob }
+import ./streams
 
 const rock_colors: List<Text> = ["#3a4157", "#454b62", "#333a50", "#4f5369"]
 const snow_color = "#e9eefa"
@@ -19,8 +21,14 @@ pub fn paint(pool: Pool, scale: F64) -> HTMLCanvasElement {
   var rng = random.stream(pool.number, 1)
   paint_snow(pen, edit rng)
   cut_out_water(pen, pool)
+  for stream in pool.streams {
+    streams.paint_tongue(pen, stream)
+    streams.paint_bed(pen, stream)
+  }
+
   paint_rocks(pen, pool, edit rng)
   paint_pines(pen, pool, edit rng)
+  for boulder in pool.boulders { boulders.paint(pen, boulder, edit rng) }
   pen.canvas
 }
 
@@ -56,6 +64,13 @@ fn cut_out_water(pen: Pen, pool: Pool) {
   pen.global_composite_operation = :source_over
 }
 
+fn is_clear_of_beds(pool: Pool, place: Vector, distance: F64) -> Bool {
+  pool.streams.all(stream => {
+    source = stream.mouth * 2.0 - shore.middle
+    place.distance_to(place.nearest_between(stream.mouth, source)) > distance
+  })
+}
+
 data Rock { place: Vector, size: F64 }
 
 fn paint_rocks(pen: Pen, pool: Pool, edit rng: Rng) {
@@ -71,6 +86,16 @@ fn paint_rocks(pen: Pen, pool: Pool, edit rng: Rng) {
     }
 
     angle += size / 235.0
+  }
+
+  // Each stream comes in through a gap, with smaller rocks on either side.
+  rocks.retain(rock => is_clear_of_beds(pool, rock.place, rock.size + 9.0))
+  for stream in pool.streams {
+    along = (stream.mouth - shore.middle).turned().with_length(1.0)
+    for distance in [-52.0, -30.0, 30.0, 52.0] {
+      far_out = (stream.mouth + along * distance) * 2.0 - shore.middle
+      rocks.push(Rock { place: pool.shore.confine(far_out, 1.02), size: 14.0 + 4.0 * rng.float() })
+    }
   }
 
   for rock in rocks.sorted_by(rock => rock.place.y.to_int_clamped()) {
@@ -101,8 +126,9 @@ fn paint_pines(pen: Pen, pool: Pool, edit rng: Rng) {
   var feet = List<Vector>()
   for _ in 0..260 {
     foot = anywhere(edit rng) + Vector { y: 30.0 }
-    is_clear =
-      pool.shore.extent(foot) > 1.24 and pool.shore.extent(foot - Vector { y: 75.0 }) > 1.17
+    is_clear = pool.shore.extent(foot) > 1.24
+      and pool.shore.extent(foot - Vector { y: 75.0 }) > 1.17
+      and is_clear_of_beds(pool, foot, 50.0)
     if is_clear and feet.all(other => other.distance_to(foot) > 46.0) { feet.push(foot) }
   }
 
