@@ -1,18 +1,20 @@
 // Marks that help the player to read the game: her lead, and what the elders can feel.
 import browser
+import math { tau }
+import ../rules/boulder { Boulder }
 import ../rules/round { Round }
 import ../rules/ticks { ticks_a_second }
 import ../rules/troop { Monkey }
 import ../rules/vector { Vector }
 import ./labels { paint_tag }
-import ./pen { Pen, disc, ring, stroke }
+import ./pen { Pen, disc, ring, stroke, trace_polygon }
 
 // An elder's reach fades in as the youngster comes near it.
 pub fn paint_reaches(pen: Pen, round: Round) {
   // The player judges what an elder can feel by her ring.
-  claim ring.calls.size == round.troop.monkeys.size - 1
-  claim before ring(_, center, radius, _, _) {
-    any elder in round.troop.monkeys {
+  claim paint_reach.calls.size == round.troop.monkeys.size - 1
+  claim before paint_reach(_, center, radius, boulders, _) {
+    identical(boulders, round.pool.boulders) and any elder in round.troop.monkeys {
       identical(center, elder.position) and radius == elder.character.reach
     }
   }
@@ -21,10 +23,54 @@ pub fn paint_reaches(pen: Pen, round: Round) {
   for elder in round.troop.monkeys[1..] {
     gap = elder.position.distance_to(round.youngster().position) - elder.character.reach
     opacity = (0.5 - gap / 160.0).clamp(0.0, 0.5)
-    ring(pen, elder.position, elder.character.reach, "rgb(255 255 255 / {opacity})", 1.6)
+    paint_reach(pen, elder.position, elder.character.reach, round.pool.boulders, opacity)
   }
 
   pen.set_line_dash(List<F64>())
+}
+
+fn paint_reach(pen: Pen, center: Vector, radius: F64, boulders: [Boulder], opacity: F64) {
+  color = "rgb(255 255 255 / {opacity})"
+  in_reach = boulders.filter(boulder => boulder.gap_to(center) < radius)
+  if in_reach.is_empty() {
+    ring(pen, center, radius, color, 1.6)
+  } else {
+    trace_polygon(pen, edge_of_view(center, radius, in_reach))
+    stroke(pen, color, 1.6)
+  }
+}
+
+const headings: List<Vector> = List.filled_by(240, i => Vector.from_angle(tau * F64(i) / 240.0))
+
+// A ring, with a bite out of it behind each boulder.
+fn edge_of_view(center: Vector, radius: F64, boulders: [Boulder]) -> List<Vector> {
+  headings.map(heading => {
+    var distance = radius
+    for boulder in boulders {
+      offset = boulder.center - center
+      (ahead, aside) = (offset.dot(heading), offset.dot(heading.turned()))
+      if ahead > 0.0 and aside.abs() < boulder.radius {
+        distance = min(distance, ahead - (boulder.radius * boulder.radius - aside * aside).sqrt())
+      }
+    }
+
+    center + heading * distance
+  })
+}
+
+test "her ring takes in all that she has a clear line to, and nothing else" (x: u8, y: u8) {
+  center = Vector { x: F64(x), y: F64(y) }
+  boulders = [
+    Boulder { center: Vector { x: -36.0, y: 60.0 }, radius: 35.0 },
+    Boulder { center: Vector { x: 100.0, y: -57.0 }, radius: 56.0 },
+  ]
+  for place in edge_of_view(center, 132.0, boulders) {
+    hair = (place - center).with_length(0.01)
+    expect center.distance_to(place - hair) < 132.0
+    expect boulder.is_clear_line(boulders, center, place - hair)
+    expect center.distance_to(place + hair) > 132.0
+      or not boulder.is_clear_line(boulders, center, place + hair)
+  }
 }
 
 // The line to the pointer turns red when she's pulled too fast.
