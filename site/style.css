@@ -152,7 +152,7 @@ main > header { display: flex; flex-wrap: wrap; gap: 8px; align-items: center; j
 .story { display: flex; gap: 12px; align-items: center; font: italic 1.08rem/1.35 var(--font-heading); }
 .story .portrait { width: 60px; height: 60px; }
 .guide ol { display: grid; gap: 10px; margin: 14px 0; padding-left: 1.4em; color: #d5d9ea; }
-.guide .hazard { margin-bottom: 10px; color: #d5d9ea; font-size: 0.92rem; }
+.guide .hazard { margin-bottom: 10px; color: #d5d9ea; }
 .guide b, .guide li::marker { color: var(--gold); font-weight: 600; }
 .keys { color: var(--soft); font-size: 0.85rem; }
 

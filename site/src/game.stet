@@ -15,7 +15,7 @@ pub type Phase = ready | playing | paused | over
 pub var phase = Phase.ready
 
 // Warming a spring up takes a moment, so the round is kept as it begins, for another try.
-var untouched = round_in_address()
+pub var untouched = round_in_address()
 pub var round = @untouched
 
 // Each kind has a slot of its own. The valley's is the one from before there were two kinds.

@@ -6,6 +6,7 @@ import ./wording
 import ./controls
 import ./game
 import ./paint/scene { Scene }
+import ./paint/signposts { Sign }
 import ./report { Legend }
 import ./rules/coach
 import ./rules/grid
@@ -89,8 +90,16 @@ fn animate(canvas: HTMLCanvasElement) {
 
 fn paint(picture: Scene) {
   aim = if game.phase == :playing { controls.aim(game.round.youngster().position) } else { none }
-  picture.paint(game.round, aim, game.spare_seconds)
-  if game.phase == :ready { picture.paint_signs(game.round) }
+  picture.paint(game.round, aim, game.spare_seconds, signs_on_show(picture))
+}
+
+// The great vent's sign comes back to the same place whenever the hint names it.
+fn signs_on_show(picture: Scene) -> List<Sign> {
+  is_vent_named = game.phase == :playing and coach.hint(game.round) == :fill_wake
+  if game.phase != :ready and not is_vent_named { return [] }
+
+  signs = picture.signs_for(game.untouched)
+  if is_vent_named { [signs.vent] } else { [signs.vent, signs.seat, signs.youngster] }
 }
 
 // Enough pixels to be sharp. It moves in steps, so that resizing the window seldom repaints the

@@ -8,22 +8,37 @@ import ../rules/troop { Monkey }
 import ../rules/vector { Vector }
 import ./fixtures { gold }
 import ./pen { Pen, disc, fill, stroke }
+import ./signposts { Area, Sign }
 
 const night = "rgb(16 21 42 / 0.82)"
 
-// Writes on a rounded tag, which is kept inside the picture. `size` is the height of the letters.
-pub fn paint_tag(pen: Pen, center: Vector, words: Str, size: F64, is_gold: Bool = false) {
+// A sign's letters are this much larger than a name's.
+const sign_scale = 1.15
+
+// `size` is the height of the letters. This leaves the pen with their font.
+pub fn width_of(pen: Pen, words: Str, size: F64) -> F64 {
   pen.font = "600 {size}px system-ui, sans-serif"
+  pen.measure_text(words).width
+}
+
+// The tag for words of this width, which is kept inside the picture.
+fn tag_area(center: Vector, width: F64, size: F64) -> Area {
+  half = Vector { x: width / 2.0 + size * 0.6, y: size * 0.75 }
+  x = center.x.clamp(half.x + 4.0, grid.width - half.x - 4.0)
+  Area { center: Vector { x, y: center.y.clamp(size, grid.height - size) }, half }
+}
+
+// Writes on a rounded tag.
+pub fn paint_tag(pen: Pen, center: Vector, words: Str, size: F64, is_gold: Bool = false) {
+  tag = tag_area(center, width_of(pen, words, size), size)
+  corner = tag.center - tag.half
   pen.text_align = :center
   pen.text_baseline = :middle
-  half_width = pen.measure_text(words).width / 2.0 + size * 0.6
-  x = center.x.clamp(half_width + 4.0, grid.width - half_width - 4.0)
-  y = center.y.clamp(size, grid.height - size)
   pen.begin_path()
-  pen.round_rect(x - half_width, y - size * 0.75, half_width * 2.0, size * 1.5, size)
+  pen.round_rect(corner.x, corner.y, tag.half.x * 2.0, tag.half.y * 2.0, size)
   fill(pen, if is_gold { gold } else { night })
   pen.fill_style = if is_gold { "#35202a" } else { "#f3efe6" }
-  pen.fill_text(words, x, y + size * 0.05)
+  pen.fill_text(words, tag.center.x, tag.center.y + size * 0.05)
 }
 
 pub fn paint_name(pen: Pen, monkey: Monkey, place: Vector, size: F64) {
@@ -32,34 +47,61 @@ pub fn paint_name(pen: Pen, monkey: Monkey, place: Vector, size: F64) {
   claim before paint_tag(_, _, words, _, _) { words == "{monkey.rank} {monkey.character.title}" }
 
   if monkey.character == cast.youngster { return }
-  below = place + Vector { y: monkey.character.size + size * 0.7 }
-  paint_tag(pen, below, "{monkey.rank} {monkey.character.title}", size)
+  paint_tag(pen, place + name_offset(monkey, size), name_of(monkey), size)
 }
 
-// Points out the three things that a new player has to find.
-pub fn paint_signs(pen: Pen, round: Round, size: F64) {
+fn name_of(monkey: Monkey) -> Text { "{monkey.rank} {monkey.character.title}" }
+
+fn name_offset(monkey: Monkey, size: F64) -> Vector {
+  Vector { y: monkey.character.size + size * 0.7 }
+}
+
+// The three things that a new player has to find.
+pub data Signs { seat: Sign, vent: Sign, youngster: Sign }
+
+// Lays out the signs for a round as it begins. `width` measures words in letters of a given size.
+pub fn signs_for(round: Round, name_size: F64, width: fn(Str, F64) -> F64) -> Signs {
+  size = name_size * sign_scale
   (seat, vent) = (round.pool.seats[round.best_seat], round.pool.vents[0].place)
+  you = tag_area(round.youngster().position + Vector { y: 26.0 + size }, width("You", size), size)
+  var tags = round.troop.monkeys[1..].map(elder => {
+    tag_area(
+      elder.position + name_offset(elder, name_size),
+      width(name_of(elder), name_size),
+      name_size,
+    )
+  })
+
+  tags.push(you)
+  sights =
+    round.troop.monkeys.map(it => square(it.position, it.character.size)) + [square(vent, 16.0)]
 
   // Tags are wider than they're tall, so they need more room when they're side by side.
   along = (seat - vent).with_length(size)
   apart = Vector { x: 2.7 * along.x, y: 1.2 * along.y }
-  paint_sign(pen, seat, 44.0, inward(seat, size) + apart, "Best seat", size)
-  paint_sign(pen, vent, 16.0, inward(vent, size) - apart, "Great vent", size)
-  paint_tag(pen, round.youngster().position + Vector { y: 26.0 + size }, "You", size, is_gold: true)
+  vent_tag = tag_area(inward(vent, size) - apart, width("Great vent", size), size)
+  vent_sign = signposts.place("Great vent", vent_tag, vent, 16.0, tags, sights)
+  tags.push(vent_sign.tag)
+  seat_tag = tag_area(inward(seat, size) + apart, width("Best seat", size), size)
+  Signs {
+    seat: signposts.place("Best seat", seat_tag, seat, 44.0, tags, sights),
+    vent: vent_sign,
+    youngster: Sign { words: "You", tag: you, tip: you.center },
+  }
 }
+
+fn square(center: Vector, half: F64) -> Area { Area { center, half: Vector { x: half, y: half } } }
 
 fn inward(place: Vector, size: F64) -> Vector {
   way = (shore.middle - place).with_length(1.0)
   place + Vector { x: way.x * (65.0 + 3.0 * size), y: way.y * (60.0 + 2.0 * size) }
 }
 
-// A tag with a line, which stops `gap` short of the thing that it points to.
-fn paint_sign(pen: Pen, thing: Vector, gap: F64, tag: Vector, words: Str, size: F64) {
-  tip = thing + (tag - thing).with_length(gap)
+pub fn paint_sign(pen: Pen, sign: Sign, name_size: F64) {
   pen.begin_path()
-  pen.move_to(tip.x, tip.y)
-  pen.line_to(tag.x, tag.y)
+  pen.move_to(sign.tip.x, sign.tip.y)
+  pen.line_to(sign.tag.center.x, sign.tag.center.y)
   stroke(pen, gold, 2.0)
-  disc(pen, tip, 3.0, gold)
-  paint_tag(pen, tag, words, size, is_gold: true)
+  disc(pen, sign.tip, 3.0, gold)
+  paint_tag(pen, sign.tag.center, sign.words, name_size * sign_scale, is_gold: true)
 }

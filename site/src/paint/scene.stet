@@ -11,10 +11,11 @@ import ./chart
 import ./cues
 import ./fixtures
 import ./heat { HeatPainter }
-import ./labels
+import ./labels { Signs }
 import ./monkey
 import ./pen { Pen }
 import ./scenery
+import ./signposts { Sign }
 import ./streams
 import ./weather { Weather }
 
@@ -46,8 +47,8 @@ pub fn Scene.advance(edit self, round: Round, seconds: F64) {
 }
 
 // The monkeys are painted where they'll have got to in the `spare_seconds` since the last tick, so
-// that they move smoothly on a fast screen.
-pub fn Scene.paint(self, round: Round, aim: Vector?, spare_seconds: F64) {
+// that they move smoothly on a fast screen. They swim over the signs.
+pub fn Scene.paint(self, round: Round, aim: Vector?, spare_seconds: F64, signs: [Sign]) {
   @heat.paint(@pen, round.water.cells, isotherms)
   @weather.paint_streaks(@pen, round)
   fixtures.paint_seats(@pen, round, @time)
@@ -58,6 +59,7 @@ pub fn Scene.paint(self, round: Round, aim: Vector?, spare_seconds: F64) {
   fixtures.paint_lantern(@pen, round, @time)
   @weather.paint_steam(@pen, round)
   @weather.paint_snowfall(@pen, @time)
+  for sign in signs { labels.paint_sign(@pen, sign, @letter_size()) }
   if aim is some(place) { cues.paint_lead(@pen, round, place) }
   cues.paint_spray(@pen, round, @time)
   @paint_troop(round, spare_seconds)
@@ -88,8 +90,8 @@ pub fn Scene.paint_heat_map(self, round: Round) {
   chart.paint_seats(@pen, round, @letter_size())
 }
 
-pub fn Scene.paint_signs(self, round: Round) {
-  labels.paint_signs(@pen, round, @letter_size() * 1.15)
+pub fn Scene.signs_for(self, round: Round) -> Signs {
+  labels.signs_for(round, @letter_size(), (words, size) => labels.width_of(@pen, words, size))
 }
 
 // Letters grow as the picture shrinks, so that they can be read on a phone.
