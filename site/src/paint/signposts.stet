@@ -11,7 +11,8 @@ pub data Sign { words: Text, tag: Area, tip: Vector }
 // This is more than the radius of the dot at a sign's tip.
 const margin = 5.0
 
-// The ways in which a sign may be moved, from the least up. They spiral out as a sunflower's seeds do.
+// The ways in which a sign may be moved, from the least up. They spiral out as a sunflower's seeds
+// do.
 const shifts: List<Vector> = List.filled_by(900, i => {
   Vector.from_angle(2.399963 * F64(i)) * (10.0 * F64(i).sqrt())
 })
@@ -37,7 +38,9 @@ pub fn place(words: Str, tag: Area, thing: Vector, gap: F64, tags: [Area], sight
     moved = Area { ..tag, center: tag.center + it }
     is_in_picture(moved)
       and not sights.any(sight => sight.touches(moved))
-      and not tags.any(other => other.touches(moved) or other.touches_line(moved.center, tip_of(moved, thing, gap)))
+      and not tags.any(
+        other => other.touches(moved) or other.touches_line(moved.center, tip_of(moved, thing, gap))
+      )
   })
 
   placed = Area { ..tag, center: tag.center + (shift else Vector {}) }

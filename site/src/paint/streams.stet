@@ -15,7 +15,8 @@ fn place_in(stream: Stream, part: F64, side: F64) -> Vector {
   stream.mouth + spine * part + spine.turned().with_length(half_width(part)) * side
 }
 
-// At a `size` of 1, this is the edge of the water that the rules cool. Smaller ones meander inside it.
+// At a `size` of 1, this is the edge of the water that the rules cool. Smaller ones meander inside
+// it.
 fn trace_tongue(pen: Pen, stream: Stream, size: F64) {
   trace_polygon(pen, List.filled_by(81, i => {
     from_tip = F64(i - 40) / 40.0

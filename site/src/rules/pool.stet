@@ -1,9 +1,9 @@
 // The layout of a spring, all of which follows from its kind and its number.
 import math { tau }
 import random { Rng }
-import ./boulder { Boulder }
+import ./boulder { Boulder, is_outside }
 import ./cast { Character }
-import ./shore { Shore }
+import ./shore { Shore, middle }
 import ./snowmelt { Stream }
 import ./terrain
 import ./vector { Vector }
@@ -53,9 +53,16 @@ pub data Pool {
   streams: List<Stream> = [],
 }
 
+// No boulder stands where a monkey may begin a round.
+pub spec fn has_room_to_start(pool: Pool) -> Bool {
+  is_outside(pool.boulders, middle) and every seat in pool.seats { is_outside(pool.boulders, seat) }
+}
+
 // Of the generator's methods, this keeps to those whose results Stet promises not to change, so
 // that a number gives the same spring in every release.
 pub fn Pool.new(number: SpringNumber, kind: Kind = :valley) -> Pool {
+  claim has_room_to_start(result)
+
   var rng = random.new(if kind == :valley { number } else { last_spring + number })
   shore = Shore(edit rng)
   turning = if rng.float() < 0.5 { 1.0 } else { -1.0 }

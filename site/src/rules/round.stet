@@ -1,4 +1,5 @@
 // One round of the game, a tick at a time.
+import ./boulder { is_safe_step }
 import ./cast
 import ./currents { Currents, calm_velocity }
 import ./diary { Diary, Entry }
@@ -57,6 +58,7 @@ pub type Round {
 pub fn Round.new(number: SpringNumber, kind: Kind = :valley) -> Round {
   claim result.tick == 0 and result.score() == 0
   claim has_warmest_seat_as_best(result)
+  claim turns.is_out_of_boulders(result.troop, result.pool)
 
   spring = Pool(number, kind: kind)
   var round = Round {
@@ -81,6 +83,9 @@ pub spec fn has_warmest_seat_as_best(round: Round) -> Bool {
 // The elders take the warmest seats in order of rank, and the youngster is left in the cold middle.
 fn Round.seat_troop(edit self) {
   claim has_warmest_seat_as_best(self)
+  claim if pool.has_room_to_start(@pool) and old @troop.monkeys.is_empty() {
+    turns.is_out_of_boulders(@troop, @pool)
+  }
 
   warmest_first = List
     .filled_by(@pool.seats.size, seat => seat)
@@ -90,7 +95,7 @@ fn Round.seat_troop(edit self) {
   for i, elder in @pool.elders {
     seat = warmest_first[@pool.elders.size - 1 - i]
     @troop.join(elder, @pool.seats[seat])
-    @troop.make(i + 1, :sit(seat, @pool.seats[seat]))
+    @troop.make(i + 1, :sit(seat, @pool.seats[seat]), boulders: @pool.boulders)
   }
 }
 
@@ -134,6 +139,10 @@ pub fn Round.advance(edit self, aim: Vector?) {
   // Nobody takes a seat from under a senior.
   claim if not old @is_over() { turns.waited_for_seniors(old self, @troop) }
 
+  // Nobody passes through a boulder, or ends up inside one.
+  claim turns.crossed_no_boulder(old self, @troop)
+  claim if turns.is_out_of_boulders(old @troop, @pool) { turns.is_out_of_boulders(@troop, @pool) }
+
   if @is_over() { return }
 
   @move_elders()
@@ -149,6 +158,7 @@ fn Round.move_elders(edit self) {
   claim identical(self, Round { ..old self, troop: @troop })
   claim elders_took_turns(old self, @troop)
   claim turns.left_with_cause(old self, @troop)
+  claim turns.crossed_no_boulder(old self, @troop)
 
   for who in reverse 1..@troop.monkeys.size {
     // Those from `who` up have had their turns, and the rest have only made way for them.
@@ -166,6 +176,10 @@ fn Round.move_elders(edit self) {
 
     invariant every i in who..@troop.monkeys.size {
       turns.had_cause(old self, old @troop.monkeys[i], @troop.monkeys[i], @troop.monkeys[i + 1..])
+    }
+
+    invariant every i in who..@troop.monkeys.size {
+      is_safe_step(@pool.boulders, old @troop.monkeys[i].position, @troop.monkeys[i].position)
     }
 
     spec before = @troop

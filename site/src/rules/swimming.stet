@@ -2,7 +2,7 @@
 import ./boulder { Boulder }
 import ./feeling { Spot }
 import ./pool { Pool, swimming_extent }
-import ./shore { Shore }
+import ./shore { Shore, middle }
 import ./ticks { tick_seconds }
 import ./troop { Monkey, Move, is_held_by, seat_radius }
 import ./vector { Vector }
@@ -125,8 +125,21 @@ fn led_to(youngster: Monkey, target: Vector) -> Vector {
 
 // Eases toward the wanted velocity, so that nobody starts or stops dead.
 fn swim(monkey: Monkey, wanted: Vector, shore: Shore, boulders: [Boulder]) -> Move {
+  claim if wanted == Vector {} and is_floating(monkey, shore) {
+    result is :swim(end, _) and end == monkey.position
+  }
+
   velocity = monkey.velocity + (steer(monkey, wanted, boulders) - monkey.velocity) * 0.18
   in_water = shore.confine(monkey.position + velocity * tick_seconds, swimming_extent)
+  prove if wanted == Vector {} and is_floating(monkey, shore) { in_water == monkey.position } by {
+    next = monkey.position + velocity * tick_seconds
+    prove velocity == Vector {}
+    prove next == monkey.position
+    prove identical(next.x - middle.x, monkey.position.x - middle.x)
+    prove identical(next.y - middle.y, monkey.position.y - middle.y)
+    prove identical(shore.extent(next), shore.extent(monkey.position))
+  }
+
   place = boulder.step(boulders, monkey.position, in_water)
   :swim(place, (place - monkey.position) / tick_seconds)
 }

@@ -2,7 +2,7 @@
 import math { tau }
 import random { Rng }
 import ./boulder { Boulder }
-import ./pool { Pool }
+import ./pool { Pool, has_room_to_start }
 import ./shore { middle }
 import ./snowmelt { Stream }
 import ./vector { Vector }
@@ -20,6 +20,8 @@ const longest_tongue = 340.0
 const tries = 60
 
 pub fn with_terrain(bare: Pool, edit rng: Rng) -> Pool {
+  claim if has_room_to_start(bare) { has_room_to_start(result) }
+
   loop {
     var pool = copy bare
     add_stream(edit pool, edit rng, crosses_route: true)
@@ -63,6 +65,8 @@ fn has_room_for_stream(pool: Pool, stream: Stream) -> Bool {
 }
 
 fn add_boulder(edit pool: Pool, edit rng: Rng, radius: F64) {
+  claim if has_room_to_start(old pool) { has_room_to_start(pool) }
+
   for _ in 0..tries {
     boulder = Boulder {
       center: pool.shore.place(tau * rng.float(), 0.25 + 0.5 * rng.float()),
@@ -77,6 +81,10 @@ fn add_boulder(edit pool: Pool, edit rng: Rng, radius: F64) {
 }
 
 fn has_room_for_boulder(pool: Pool, boulder: Boulder) -> Bool {
+  claim if result {
+    not boulder.holds(middle) and every seat in pool.seats { not boulder.holds(seat) }
+  }
+
   Boulder { center, radius } = boulder
   boulder.gap_to(middle) >= start_margin
     and pool.boulders.all(other => other.gap_to(center) >= radius + passage)

@@ -131,6 +131,7 @@ pub spec fn is_clear_of(monkey: Monkey, seniors: [Monkey], place: Vector) -> Boo
 // How a move leaves the monkey who makes it.
 pub fn Monkey.after(self, move: Move, seniors: [Monkey], boulders: [Boulder]) -> Monkey {
   claim result.rank == @rank and result.character == @character
+  claim boulder.is_safe_step(boulders, @position, result.position)
 
   // A swimmer gets just where she's going, unless she'd touch a senior there or a boulder is in the
   // way.

@@ -1,4 +1,5 @@
 // What the claims about a tick say. None of this is run: `Round.advance` is proved to keep it.
+import ./boulder { is_outside, is_safe_step }
 import ./currents { calm_velocity }
 import ./feeling { feel_alike }
 import ./grid { Cell }
@@ -68,6 +69,16 @@ pub spec fn youngster_took_turn(before: Round, after: Troop, aim: Vector?) -> Bo
 pub spec fn keeps_ranks(before: Troop, after: Troop) -> Bool {
   after.monkeys.size == before.monkeys.size and every who, was in before.monkeys {
     after.monkeys[who].rank == was.rank and after.monkeys[who].character == was.character
+  }
+}
+
+pub spec fn is_out_of_boulders(troop: Troop, pool: Pool) -> Bool {
+  every monkey in troop.monkeys { is_outside(pool.boulders, monkey.position) }
+}
+
+pub spec fn crossed_no_boulder(before: Round, after: Troop) -> Bool {
+  after.monkeys.size == before.troop.monkeys.size and every who, now in after.monkeys {
+    is_safe_step(before.pool.boulders, before.troop.monkeys[who].position, now.position)
   }
 }
 

@@ -43,6 +43,13 @@ pub spec fn adds_no_heat(before: Water, after: Water) -> Bool {
   }
 }
 
+// No cell has changed that a boulder hides from the swimmer.
+pub spec fn spares_hidden_water(before: Water, after: Water, swimmer: Vector) -> Bool {
+  every cell: Cell {
+    is_clear_line(before.boulders, swimmer, cell.center()) or after.at(cell) == before.at(cell)
+  }
+}
+
 pub fn Water.new(boulders: [Boulder] = []) -> Water {
   gaps = List.filled_by(cell_count, index => gap_at(boulders, grid.nth_cell(index).center()))
   Water { cells: List.filled(cell_count, 0), wake: 0, boulders, gaps }
@@ -130,16 +137,24 @@ fn Water.around(self, cell: Cell, gap: u8) -> Warmth {
 
 // Snowmelt cools the water that it runs into.
 pub fn Water.chill(edit self, icy_cells: [Touched]) {
+  claim @wake == old @wake and every index, was in old @cells { 0 <= @cells[index] <= was }
+
   for touched in icy_cells {
     @cells[touched.cell.index()] = blend(@at(touched.cell), 0, share(icy_loss * touched.weight))
   }
 }
 
 // `chill` is how icy it is where the swimmer is, from 0 to 1.
-pub fn Water.chill_wake(edit self, chill: F64) { @wake = blend(@wake, 0, share(icy_loss * chill)) }
+pub fn Water.chill_wake(edit self, chill: F64) {
+  claim 0 <= @wake <= old @wake and identical(@cells, old @cells)
+
+  @wake = blend(@wake, 0, share(icy_loss * chill))
+}
 
 // A swimmer passes through. `churn` runs from 0 for a glide to 1 for a wild splash.
 pub fn Water.stir(edit self, swimmer: Vector, churn: F64) {
+  claim spares_hidden_water(old self, self, swimmer)
+
   beneath = @at(grid.cell_at(swimmer))
   gathered = blend(@wake, max(@wake, beneath), gathering)
   @wake = blend(gathered, 0, share(calm_loss + churned_loss * churn))
