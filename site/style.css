@@ -83,8 +83,8 @@ main {
   }
 }
 
-button:not(.primary, .ghost) { background: rgb(255 255 255 / 0.1); }
-button:not(.primary, .ghost):hover { background: rgb(255 255 255 / 0.17); }
+button:not(.primary, .ghost, [role="tab"]) { background: rgb(255 255 255 / 0.1); }
+button:not(.primary, .ghost, [role="tab"]):hover { background: rgb(255 255 255 / 0.17); }
 
 h1 { font-size: 1.75rem; font-weight: 600; }
 

@@ -81,7 +81,15 @@ pub fn signs_for(round: Round, name_size: F64, width: fn(Str, F64) -> F64) -> Si
   apart = Vector { x: 2.7 * along.x, y: 1.2 * along.y }
   vent_tag = tag_area(inward(vent, size) - apart, width("Great vent", size), size)
   vent_sign = signposts.place("Great vent", vent_tag, vent, 16.0, tags, sights)
+
+  // The second sign keeps off the first, and off its line.
   tags.push(vent_sign.tag)
+  for step in 0..10 {
+    tags.push(
+      square(vent_sign.tip + (vent_sign.tag.center - vent_sign.tip) * (F64(step) / 10.0), 2.0)
+    )
+  }
+
   seat_tag = tag_area(inward(seat, size) + apart, width("Best seat", size), size)
   Signs {
     seat: signposts.place("Best seat", seat_tag, seat, 44.0, tags, sights),
