@@ -36,24 +36,33 @@ pub fn dash_to_best_seat(edit round: Round) {
   for _ in 0..75 { round.advance(seat) }
 }
 
-// Plays a whole round as someone would who watches the elders, and waits for them to keep up.
+// Plays a whole round as someone would who watches the elders, and waits for them to keep up. She
+// leads them straight across the pool.
 pub fn play_attentively(edit round: Round) {
+  seat = round.pool.seats[round.best_seat]
+  play_route(edit round, [shore.middle + (shore.middle - seat) * 0.7])
+}
+
+// The same, but from the best seat she leads them to each of these places in turn.
+pub fn play_route(edit round: Round, route: [Vector]) {
   (vent, seat) = (round.pool.vents[0].place, round.pool.seats[round.best_seat])
-  far_side = shore.middle + (shore.middle - seat) * 0.7
   while not round.is_over() {
     swim_to(edit round, vent, 120.0)
     hold(edit round, vent, 25)
     swim_to(edit round, seat + (shore.middle - seat).with_length(60.0), 34.0)
-    while round.water.wake > 40_000 and not round.is_over() {
-      here = round.youngster().position
-      if here.distance_to(far_side) < 20.0 { break }
-      has_straggler =
-        round.troop.monkeys[1..].any(elder => 75.0 < elder.position.distance_to(here) < 130.0)
-      round.advance(here + (far_side - here).with_length(if has_straggler { 18.0 } else { 36.0 }))
-    }
-
+    for place in route { lead_elders_to(edit round, place) }
     if round.holder() is none { dash_to_best_seat(edit round) }
     while round.holder() == 0 and not round.is_over() { round.advance(seat) }
+  }
+}
+
+fn lead_elders_to(edit round: Round, place: Vector) {
+  while round.water.wake > 40_000 and not round.is_over() {
+    here = round.youngster().position
+    if here.distance_to(place) < 20.0 { break }
+    has_straggler =
+      round.troop.monkeys[1..].any(elder => 75.0 < elder.position.distance_to(here) < 130.0)
+    round.advance(here + (place - here).with_length(if has_straggler { 18.0 } else { 36.0 }))
   }
 }
 

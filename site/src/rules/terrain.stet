@@ -17,7 +17,8 @@ pub const passage = 68.0
 const stream_margin = 34.0
 const start_margin = 44.0
 const longest_tongue = 340.0
-const tries = 60
+const stream_tries = 6000
+const boulder_tries = 60
 
 pub fn with_terrain(bare: Pool, edit rng: Rng) -> Pool {
   claim if has_room_to_start(bare) { has_room_to_start(result) }
@@ -25,9 +26,11 @@ pub fn with_terrain(bare: Pool, edit rng: Rng) -> Pool {
   loop {
     var pool = copy bare
     add_stream(edit pool, edit rng, crosses_route: true)
-    if rng.below(2) == 0 { add_stream(edit pool, edit rng) }
+
+    // Some shores leave no room for that one, and get an ordinary stream in its place.
+    if pool.streams.is_empty() or rng.below(2) == 0 { add_stream(edit pool, edit rng) }
     for radius in rng.sample(radii, 2 + rng.below(4)) { add_boulder(edit pool, edit rng, radius) }
-    if pool.streams.size >= 1 and pool.boulders.size >= 2 { return pool }
+    if pool.boulders.size >= 2 { return pool }
   }
 }
 
@@ -36,7 +39,7 @@ fn fixtures(pool: Pool) -> List<Vector> { pool.seats + pool.vents.map(vent => ve
 // The route that's crossed is the one that wins in the valley: from the great vent's seat, straight
 // through the middle.
 fn add_stream(edit pool: Pool, edit rng: Rng, crosses_route: Bool = false) {
-  for _ in 0..10 * tries {
+  for _ in 0..stream_tries {
     mouth = pool.shore.place(tau * rng.float(), 1.0)
     tip = if crosses_route {
       crossing = pool.seats[0] + (middle - pool.seats[0]) * (0.3 + 0.5 * rng.float())
@@ -56,7 +59,11 @@ fn add_stream(edit pool: Pool, edit rng: Rng, crosses_route: Bool = false) {
 
 fn has_room_for_stream(pool: Pool, stream: Stream) -> Bool {
   spine = stream.tip - stream.mouth
+
+  // She has to be able to pass in front of the top elder with her wake still hot.
+  doorstep = pool.seats[0] + (middle - pool.seats[0]).with_length(60.0)
   spine.length() <= longest_tongue
+    and stream.gap_to(doorstep) >= 8.0
     and stream.gap_to(middle) >= start_margin
     and fixtures(pool).all(place => stream.gap_to(place) >= stream_margin)
     and pool.streams.all(other => every step in 0..=10 {
@@ -67,7 +74,7 @@ fn has_room_for_stream(pool: Pool, stream: Stream) -> Bool {
 fn add_boulder(edit pool: Pool, edit rng: Rng, radius: F64) {
   claim if has_room_to_start(old pool) { has_room_to_start(pool) }
 
-  for _ in 0..tries {
+  for _ in 0..boulder_tries {
     boulder = Boulder {
       center: pool.shore.place(tau * rng.float(), 0.25 + 0.5 * rng.float()),
       radius,
