@@ -6,6 +6,9 @@ import ./rules/vector { Vector }
 const gliding_lead = 50.0
 const dashing_lead = 170.0
 
+// Records that were set with the keys rely on these, as on the figures in rules/replays.tests.
+expect (gliding_lead, dashing_lead) == (50.0, 170.0)
+
 type Direction = left | right | up | down
 
 // Keys go by their place on the keyboard, so that Shift doesn't change which one is let go.

@@ -25,6 +25,24 @@ test "all 9,999 springs are as they were released" {
   expect digest == 1_396_074_458_500_823_505
 }
 
+test "all 9,999 mountain springs are as they were released" {
+  set_time_limit(120s)
+  expect mountain_digest() == "d5f994b1e44ce839"
+}
+
+fn mountain_digest() -> Text {
+  var digest: u64 = 0
+  for number in 1..=9999 {
+    pool = Pool(number, kind: :mountain)
+    figures = pool.boulders.flat_map(it => [it.center.x, it.center.y, it.radius])
+      + pool.streams.flat_map(it => [it.mouth.x, it.mouth.y, it.tip.x, it.tip.y])
+    text = "{layout(pool)} {figures.map(figure => figure.to_fixed(1)).join(" ")}"
+    for byte in text.bytes { digest = digest *% 1_000_003 +% u64(byte) }
+  }
+
+  digest.hex(16)
+}
+
 fn rounded(place: Vector) -> (Int, Int) {
   (place.x.round().to_int_clamped(), place.y.round().to_int_clamped())
 }

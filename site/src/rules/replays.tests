@@ -50,3 +50,15 @@ test "a wild round in the valley goes as it always has, tick for tick" {
   )
   expect digest_of(Round(number)).hex(16) == digest
 }
+
+test "a wild round in the mountains goes as it always has, tick for tick" {
+  set_time_limit(120s)
+  (number, digest) = each(
+    (1, "0211c1c53b9c384f"),
+    (8, "dc89a5ed787d91f1"),
+    (23, "bd79a64e417e517b"),
+    (42, "78e4dd266656dddf"),
+    (9998, "114097aedd5d55bf"),
+  )
+  expect digest_of(Round(number, kind: :mountain)).hex(16) == digest
+}
