@@ -73,3 +73,41 @@ test "the hint speaks of the snowmelt when she takes a hot wake into it" {
   wait(4s)
   expect browsing.gauge(tab, "wake") == "34.0 °C"
 }
+
+// The words and the yuzu on the third tile of one kind.
+fn third_tile(tab: BrowserTab, kind: Str) -> (Text, Int) {
+  tab.click(css(".spring"))
+  tab.click("{kind} springs")
+  tile = (tab.texts(css(".tiles small"))[2], tab.count(css(".tiles > :nth-child(3) .earned")))
+  tab.click("Close")
+  tile
+}
+
+test "12 seconds in mountain spring 3 is a record, beside an old one of 40 in the valley" {
+  set_time_limit(5m)
+  tab = open("/?mountain=3")
+  tab.store(:local, "records", `{"best_scores":[[3,1200]]}`)
+  expect third_tile(tab, "Valley") == ("3 elders, 40.0 s", 2)
+  expect third_tile(tab, "Mountain") == ("3 elders", 0)
+
+  spring = Pool(3, kind: :mountain)
+  (vent, seat) = (spring.vents[0].place, spring.seats[0])
+  doorstep = seat + (middle - seat).with_length(60.0)
+  route = [vent, doorstep, Vector { x: 190.0, y: 480.0 }, Vector { x: 560.0, y: 345.0 }]
+  tab.click("Start paddling")
+  point_at(tab, vent)
+  wait(4s)
+  for i in 1..route.size { browsing.glide(tab, route[i - 1], route[i]) }
+  point_at(tab, seat)
+  tab.set_frame_rate(15)
+  expect test_tabs.becomes_true(20s, () => browsing.gauge(tab, "score") == "12.0 s")
+  point_at(tab, middle)
+  tab.set_frame_rate(5)
+  wait(70s)
+  expect tab.texts(css("h2 b")) == ["12.0 s"] and tab.is_visible("Your best here yet")
+
+  tab.reload()
+  expect third_tile(tab, "Mountain") == ("3 elders, 12.0 s", 1)
+  expect third_tile(tab, "Valley") == ("3 elders, 40.0 s", 2)
+  expect tab.texts(css(".spring small")) == ["best 12.0 s"]
+}

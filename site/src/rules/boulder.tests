@@ -11,3 +11,8 @@ test "a line is blocked just when a walk along it steps inside" (a: u8, b: u8, c
 
 expect rock.blocks(place(0, 79), place(255, 79)) and not rock.blocks(place(0, 77), place(255, 77))
 expect not rock.blocks(place(0, 128), place(77, 128))
+
+test "a step into a boulder slips along its edge, and a leap doesn't clear it" {
+  expect step([rock], place(77, 128), place(82, 131)) == place(77, 131)
+  expect step([rock], place(77, 128), place(250, 128)) == place(77, 128)
+}

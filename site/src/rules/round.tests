@@ -365,3 +365,32 @@ test "a tongue keeps its water cold, and the hint is silent about a wake that ha
   expect round.water.at(grid.cell_at(place)) < 5000
   expect round.water.at(grid.cell_at(shore.middle)) > 45_000
 }
+
+test "in a wild mountain round, nobody enters a boulder, and no seat passes straight to a junior" {
+  set_time_limit(120s)
+  number = each(5, 17, 23, 9998)
+  var round = Round(number, kind: :mountain), brushes = 0
+  var before = copy round.troop.monkeys
+  players.play_wildly(edit round, number + 1, now => {
+    for who, monkey in now.troop.monkeys {
+      expect now.pool.shore.extent(monkey.position) < 1.0
+      expect monkey.position.distance_to(before[who].position) < 20.0
+      for rock in now.pool.boulders {
+        expect rock.center.distance_to(monkey.position) >= rock.radius
+        if rock.gap_to(monkey.position) < 15.0 { brushes += 1 }
+      }
+
+      if before[who].seat is some(seat) { expect (now.troop.sitter(seat) else who) >= who }
+      if monkey.seat is some(seat) { expect monkey.is_at(now.pool.seats[seat]) }
+    }
+
+    before = now.troop.monkeys
+  })
+
+  expect brushes > 20
+  for index, warmth in round.diary.heat_map() {
+    if round.pool.boulders.any(rock => rock.holds(grid.nth_cell(index).center())) {
+      expect warmth == 0
+    }
+  }
+}
