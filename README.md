@@ -39,6 +39,19 @@ Only a mountain spring has boulders and snowmelt. Every other rule applies to bo
 No sign covers a name tag on the first screen, and the great vent is signed whenever the hint names
 it.
 
+### The puzzle, in mountain springs 1 to 24
+
+Left in peace, the top elder keeps the best seat all round in each. A scripted player, who only
+steers, gets these times (`puzzles.tests`):
+
+| Route | Mean | Least | Springs with a yuzu |
+|-|-|-|-|
+| The valley's: great vent, past the best seat, straight across, dash back | 11.8 s | 0.4 s | 6 |
+| One that suits the spring, the best of 32 tried | 59.6 s | 37.3 s | all 24 |
+
+A tongue lies across the straight route wherever the shore has room for one, which it hasn't in
+springs 2, 13 and 21. **Other numbers carry no such promise.**
+
 ## Where the brief was open
 
 - An elder who leaves a seat for warmer water isn't giving it up to anyone, so once she has swum
@@ -53,6 +66,11 @@ it.
   until she comes to a seat.
 - A bump counts as a stroke, so Mame may splash for a moment when an elder squeezes her against the
   shore.
+- While a boulder is turning Mame, and for half a second after, turning doesn't splash, and she may
+  go half as fast again as a glide, since the way round is longer. A dash still splashes. With the
+  pointer held on a boulder, she comes to rest against it.
+- The great vent's faint seep comes up through the floor, so it also reaches behind a boulder.
+- The hint leaves out the snowmelt once her wake reads 34.0 °C, since there's nothing left to drain.
 
 ## The rules that it keeps
 
@@ -69,25 +87,30 @@ Distances are in the units of the picture, which is 864 by 720, and a cell of wa
   28 units of it (`Round.advance`). That getting clear takes more than a tick, so that a seat never
   passes straight to a junior, is only tested.
 - **An elder who's at her seat keeps it,** unless a senior takes it or she can feel warmer water
-  (`Round.advance`). That a sitter is always at her seat is only tested.
+  (`Round.advance`). That a sitter is always at her seat, with no boulder near enough to hide it, is
+  only tested.
 - **Mame, beside just one seat, sits or stays sitting** exactly when no senior is in her way and she
   isn't being led more than 39.2 units from it (`swimming.youngster_move`). How she swims is only
   tested.
 - **A junior never pushes a senior aside.** In a tick, each monkey makes her own move, and only her
-  seniors can alter it (`Round.advance`). A swimmer who touches none of them isn't nudged
-  (`Monkey.after`). How far a nudge takes her is only tested.
+  seniors can alter it (`Round.advance`). A swimmer who touches none of them, and no boulder, isn't
+  nudged (`Monkey.after`). How far a nudge takes her is only tested.
+- **No monkey's middle is ever inside a boulder,** at the start (`Round.new`) or after any tick,
+  however she moves or is nudged. In each tick she stays put, or moves along a line that no boulder
+  blocks (`Round.advance`). That `Boulder.blocks` finds every boulder between a line's ends is only
+  tested, here and wherever a boulder hides something. So is getting round one.
 - **Elders choose from the water that they can feel nearby.** An elder ends a tick in the same
   place and seat wherever her juniors are, wherever the player is pointing, however the currents
-  have been stirred, and however warm the water is beyond her reach and her seniors' (`turns.stet`).
-  So Mame can move the elders only by changing the warmth near them. Nearby means her own cell and
-  those whose middles are within her reach, which is never more than 23 cells across or down
-  (`feeling.is_nearby`).
-- **What she chooses** is nearby, and unless it's a seat to rest in, it's warmer than where she is.
-  A swimmer chooses something if any spot that she feels is more than 0.04 °C warmer, though it may
-  be a cooler seat. A sitter who has rested for 11 seconds chooses to leave if one is more than
-  1.3 °C warmer. If she picks open water, it's the warmest that she feels (`feeling.wish`). That
-  those spots are close enough together to find a ribbon, and how else she weighs a seat's comfort,
-  are only tested.
+  have been stirred, and however warm the water is that she and her seniors can't reach, or that a
+  boulder hides from them (`turns.stet`). So Mame can move the elders only by changing the warmth
+  near them. Nearby means her own cell and those whose middles are within her reach, which is never
+  more than 23 cells across or down (`feeling.is_nearby`).
+- **What she chooses** is nearby, and no boulder blocks her line to it. Unless it's a seat to rest
+  in, it's warmer than where she is. A swimmer chooses something if any spot that she feels is more
+  than 0.04 °C warmer, though it may be a cooler seat. A sitter who has rested for 11 seconds
+  chooses to leave if one is more than 1.3 °C warmer. If she picks open water, it's the warmest that
+  she feels (`feeling.wish`). That those spots are close enough together to find a ribbon, and how
+  else she weighs a seat's comfort, are only tested.
 - **Where she goes.** She steers straight for what she chose, and sits once she's beside the seat.
   With no wish she steers with the pool's own circling, and if she's at rest in still water, she
   makes no move (`swimming.elder_move`). Turning that steering into motion (`swimming.swim`) is
@@ -97,17 +120,22 @@ Distances are in the units of the picture, which is 864 by 720, and a cell of wa
   (`Warmth`). Strokes, currents and cooling never even raise the hottest water in the pool
   (`Water`), and during a round heat is let in only around a vent (`Round.advance`). That includes
   the faint seep around the great vent, which spans the pool.
+- **A ribbon or a splash changes no water that a boulder hides from Mame** (`Water.stir`). That it
+  draws on none, and that currents carry no heat through, are only tested.
+- **Snowmelt never warms** any water or her wake, or takes either below 34 °C (`Water.chill` and
+  `Water.chill_wake`). Where it cools, and by how much, are only tested.
 - **The best seat** is the warmest when the round begins (`Round.new`), and stays the best seat.
 - **Her score** starts at 0, and goes up by one for each tick that she ends in the best seat, and
   for no other. A round stops after 2,700 ticks (`Round.advance`). That those take 90 seconds is
   only tested.
 - **A record** is never lowered, and a round is her best yet just when it scores something and beats
-  the record (`Records.add`). That the page saves it, and says so, is only tested.
+  the record (`Records.add`). That the page saves it under its own kind, leaves the other kind's
+  alone, and says so, is only tested.
 - **On the canvas,** each seat's tag on the heat map is given that seat's own figure, and only the
   best seat's is gold (`chart.paint_seats`). There are as many dotted rings as elders, and each is
-  given an elder's place and reach (`cues.paint_reaches`). A name tag is given that elder's own rank
-  and name (`labels.paint_name`). These stop at the calls that paint, and that a seat's figure is
-  its mean is only tested.
+  given an elder's place and reach, and the boulders (`cues.paint_reaches`). A name tag is given
+  that elder's own rank and name (`labels.paint_name`). These stop at the calls that paint. That a
+  seat's figure is its mean, and the bite that a boulder takes out of a ring, are only tested.
 
 The proofs about the rules are about calls that return, and don't rule out a panic, except in
 `water.stet` and `warmth.stet`. Elsewhere, an index or a sum that isn't proved safe is checked at
@@ -115,28 +143,37 @@ run time. So is a saved score, which has to be from 0 to 2,700 ticks when it's r
 
 ### Only tested
 
-- A number always gives the same spring. The layouts of all 9,999 are compared with the first
-  release's, as are the starting seats and temperatures of three, and spring 42 on the page.
+- A number always gives the same spring. The layouts of all 9,999 of each kind are compared with
+  their first release's, as are the starting seats and temperatures of three valley springs, and
+  spring 42 on the page.
+- Each kind plays as it did when it was released. Nine wild rounds are compared tick by tick
+  (`replays.tests`), and 51 scripted ones by their scores. A change that none of those rounds meets
+  could still get by.
 - A glide carries heat far and lures an elder away, and a sprint does neither.
 - Left in peace, the top elder keeps the best seat, and a scripted player can win it from her. Both
-  are tried on a few springs, so nothing promises that every spring can be won.
-- In all 9,999 springs, the seats and vents are in the water and clear of each other.
+  are tried on a few valley springs and 24 mountain ones, so nothing promises that every spring can
+  be won.
+- In all 9,999 springs of each kind, the seats and vents are in the water and clear of each other,
+  and any boulders and streams have the numbers, sizes and room given above.
+- No sign covers a name tag. That's tried in springs 1 to 40 of each kind with several sizes of
+  letter, and in 1 to 12 on the page.
 - The controls, the clock, the hints, the saved records, and what the page shows. Page tests read
-  back its figures, and sample the colors of the water, the monkeys and the heat map, where her
-  glides have to be solid and her splashes dotted.
+  back its figures, and sample the colors of the water, the monkeys, the boulders, the streams and
+  the heat map, where her glides have to be solid and her splashes dotted.
 - The pool is in view when play begins, and the toolbar and the heat map's figures aren't hidden.
   Each is tried in several sizes of window.
 
 Nothing checks how the chimes sound, or reads back the letters on the canvas. Those, and the snow,
-steam and signs, were only looked at.
+steam and ice, were only looked at.
 
 ## The code
 
 - site/src/rules/ is the game, with no vars or views. `round.stet` runs a tick: the elders choose
   (`feeling`), everyone moves (`swimming`, `troop`), and the heat follows (`currents`, `water`).
-  `turns.stet` spells out what's proved about a tick.
+  `turns.stet` spells out what's proved about a tick. `terrain` lays out a mountain spring's
+  boulders (`boulder`) and streams (`snowmelt`).
 - site/src/paint/ draws it.
 - site/src/ has the state (`game`, `controls`, `sound`) and the views.
 
-The page uses Stet's look, icons, dialog and shortcuts. It leaves out extra/data_table, since the
-troop and the timeline are short lists in a fixed order, with nothing to sort, filter or select.
+The page uses Stet's look, icons, dialog, tabs and shortcuts. It leaves out extra/data_table, since
+the troop and the timeline are short lists in a fixed order, with nothing to sort, filter or select.

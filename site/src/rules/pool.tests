@@ -61,8 +61,10 @@ fn layout(pool: Pool) -> Text {
 expect [1, 2, 4, 8].map(number => Pool(number).elders.size) == [2, 3, 4, 6]
 
 test "in every spring, the seats and vents are in the water and well apart" {
+  set_time_limit(120s)
+  kind = each(Kind.all)
   for number in 1..=last_spring {
-    pool = Pool(number)
+    pool = Pool(number, kind: kind)
     places = pool.seats + pool.vents.map(vent => vent.place)
     for i, place in places {
       expect pool.shore.extent(place) < swimming_extent
