@@ -175,8 +175,8 @@ fn Water.lay_ribbon(edit self, swimmer: Vector, strength: F64) {
 fn Water.splash(edit self, swimmer: Vector, churn: F64) {
   for touched in grid.patch(swimmer, splash_radius) {
     cell = touched.cell
-    if not is_clear_line(@boulders, swimmer, cell.center()) { continue }
     portion = share(0.4 * churn * touched.weight)
+    if portion == 0 or not is_clear_line(@boulders, swimmer, cell.center()) { continue }
     @cells[cell.index()] = blend(@at(cell), @around(cell, 9), portion)
   }
 }
