@@ -63,9 +63,6 @@ pub proof fn nearby_is_near(monkey: Monkey, cell: Cell) {
 fn can_feel(monkey: Monkey, cell: Cell) -> Bool {
   claim result == is_nearby(monkey, cell)
 
-  prove identical(cell.center().x, (F64(cell.column) + 0.5) * 6.0)
-  prove identical(cell.center().y, (F64(cell.row) + 0.5) * 6.0)
-  prove identical((monkey.position - cell.center()).x, monkey.position.x - cell.center().x)
   cell == grid.cell_at(monkey.position)
     or cell.center().distance_to(monkey.position) <= monkey.character.reach
 }
