@@ -87,8 +87,8 @@ pub fn Water.flow(edit self, travel: fn(Cell) -> Vector) {
 }
 
 // The warmth that one cell gets from another. If a boulder is in the way, it keeps its own.
-fn Water.passed(self, from: CellIndex, to: CellIndex, is_by_boulder: Bool) -> Warmth {
-  @cells[if is_by_boulder and @are_parted(from, to) { to } else { from }]
+fn Water.passed(self, from: CellIndex, to: CellIndex) -> Warmth {
+  @cells[if @are_parted(from, to) { to } else { from }]
 }
 
 fn Water.are_parted(self, one: CellIndex, other: CellIndex) -> Bool {
@@ -106,9 +106,14 @@ fn Water.between_cells(self, place: Vector, to: CellIndex, is_by_boulder: Bool) 
   (column, row) = (x.to_int_clamped(0, columns - 2), y.to_int_clamped(0, rows - 2))
   (rightward, downward) = (share(x - F64(column)), share(y - F64(row)))
   index = row * columns + column
-  below = index + columns
-  upper = blend(@passed(index, to, is_by_boulder), @passed(index + 1, to, is_by_boulder), rightward)
-  lower = blend(@passed(below, to, is_by_boulder), @passed(below + 1, to, is_by_boulder), rightward)
+  if is_by_boulder {
+    top = blend(@passed(index, to), @passed(index + 1, to), rightward)
+    bottom = blend(@passed(index + columns, to), @passed(index + columns + 1, to), rightward)
+    return blend(top, bottom, downward)
+  }
+
+  upper = blend(@cells[index], @cells[index + 1], rightward)
+  lower = blend(@cells[index + columns], @cells[index + columns + 1], rightward)
   blend(upper, lower, downward)
 }
 
@@ -127,12 +132,15 @@ fn Water.around(self, cell: Cell, gap: u8) -> Warmth {
   }
 
   to = cell.index()
-  is_by_boulder = @gaps[to] < F64(gap) * cell_size
-  left = @passed(to - min(gap, cell.column), to, is_by_boulder)
-  right = @passed(to + min(gap, columns - 1 - cell.column), to, is_by_boulder)
-  above = @passed(to - columns * min(gap, cell.row), to, is_by_boulder)
-  below = @passed(to + columns * min(gap, rows - 1 - cell.row), to, is_by_boulder)
-  (left + right + above + below) / 4
+  left = to - min(gap, cell.column)
+  right = to + min(gap, columns - 1 - cell.column)
+  above = to - columns * min(gap, cell.row)
+  below = to + columns * min(gap, rows - 1 - cell.row)
+  if @gaps[to] < F64(gap) * cell_size {
+    (@passed(left, to) + @passed(right, to) + @passed(above, to) + @passed(below, to)) / 4
+  } else {
+    (@cells[left] + @cells[right] + @cells[above] + @cells[below]) / 4
+  }
 }
 
 // Snowmelt cools the water that it runs into.
