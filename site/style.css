@@ -209,8 +209,8 @@ main > header { display: flex; flex-wrap: wrap; gap: 8px; align-items: center; j
 .chooser form button { align-self: end; }
 .chooser label { flex: 1 1 10em; }
 .chooser input { background: #10152a; }
-.tiles { display: grid; grid-template-columns: repeat(3, 1fr); gap: 8px; }
-.tiles button { display: grid; gap: 4px; justify-items: center; height: auto; padding: 9px 2px; }
+.tiles { display: grid; grid-template-columns: repeat(3, minmax(0, 1fr)); gap: 8px; }
+.tiles button { display: grid; gap: 4px; justify-items: center; height: auto; padding: 9px 2px; white-space: normal; }
 .tiles [aria-current="true"] { box-shadow: inset 0 0 0 2px var(--gold); }
 .tiles .yuzu { font-size: 14px; }
 .tiles small { color: var(--soft); font-weight: 400; }

@@ -78,3 +78,13 @@ test "with the longest label on the spring's button, the toolbar fits any window
     expect mute.x + mute.width <= F64(width) and not tab.overflows_horizontally(css("html"))
   }
 }
+
+test "the mountain springs' tiles fit the chooser on a narrow phone" {
+  set_time_limit(120s)
+  tab = open_in(each(320, 360, 390), 640, "/?mountain=1")
+  tab.store(:local, "mountain_records", `{"best_scores":[[10,2400],[11,2400],[12,2400]]}`)
+  tab.click(css(".spring"))
+  (tiles, last) = (tab.bounding_box(css(".tiles")), tab.bounding_box(css(".tiles > :last-child")))
+  expect last.x + last.width <= tiles.x + tiles.width + 1.0
+  expect not tab.overflows_horizontally(css("dialog"))
+}
