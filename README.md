@@ -6,8 +6,8 @@ her over the great vent, glide past her elders with a hot ribbon behind her, lea
 pool, and dash back. After 90 seconds you get a heat map, and her time in the best seat.
 
 She follows the pointer or a finger, faster the further ahead it is. The arrow keys or WASD steer
-too, and Shift dashes. P pauses, R starts over and M mutes. WASD go by their place on the keyboard,
-and only ever steer, so on Colemak starting over takes the button.
+too, and Shift dashes. P pauses, R starts over, M mutes and F soaks to the end. WASD go by their
+place on the keyboard, and only ever steer, so on Colemak starting over takes the button.
 
     stet run --watch    # serves it at http://127.0.0.1:8080
     stet prove          # proves the claims
@@ -15,6 +15,24 @@ and only ever steer, so on Colemak starting over takes the button.
     stet release        # writes the site to site/dist
 
 It's written in Stet, whose pages are experimental. This one has been tried only in Chromium.
+
+## Soak to the end
+
+While a round is being played and she's in the best seat, "Soak to the end", or F, skips the wait.
+The rest of the round plays out several times as fast, with nobody leading her and no chimes, and
+ends in an ordinary report. At any other time there's no button, and F does nothing.
+
+- **An elder can still turn her out.** The ticket asks for the time that was left to be added to
+  hers, and it is whenever she'd have kept the seat by waiting. But a senior who tries her seat
+  always gets it, and she scores only while she's in it, and those rules come first. Otherwise one
+  tick in the seat would beat records that were earned. If she's turned out, the hint says so, and
+  she drifts until the round ends.
+- **A soak can't be called off.** The pointer and the steering keys no longer lead her. It can be
+  paused, and carries on as a soak. Starting over or choosing another spring saves nothing.
+- **For a mouse,** the button is on the bank beside the best seat, just beyond the 39.2 units within
+  which the pointer keeps her seated. While it's offered, a mouse that's on it, or in the gap between
+  it and the seat, doesn't lead her. Everywhere else the mouse leads her as ever.
+- **For a finger,** the button is outside the pool, so that no tap at the seat can land on it.
 
 ## Two kinds of spring
 
@@ -34,7 +52,8 @@ Only a mountain spring has boulders and snowmelt. Every other rule applies to bo
 - **Snowmelt.** One or two streams run in from the bank, each making a fixed tongue of icy water,
   clear of the seats and vents. It cools the water there and Mame's wake, never below 34 °C, and
   warms nothing and pushes nobody. Gliding across its middle costs a full wake at least half its
-  heat, and the hint says when her wake is being drained.
+  heat, and the hint says when her wake is being drained. With an elder in the water, it says to
+  lead the way clear of the snowmelt, where the valley's says across the pool.
 
 No sign covers a name tag on the first screen, and the great vent is signed whenever the hint names
 it.
