@@ -20,6 +20,7 @@ pub type Hint =
   | fill_wake
   | pass_by(Character)
   | lead_away(Character)
+  | lead_clear(Character)
   | snowmelt
   | take_seat
   | enjoy
@@ -41,7 +42,10 @@ pub fn hint(round: Round) -> Hint {
       seat = round.pool.seats[round.best_seat]
       is_open = round.youngster().may_sit(round.best_seat, seat, round.troop.seniors_of(0))
       if rival is some(elder) and (round.water.wake > spent_wake or not is_open) {
-        return :lead_away(elder.character)
+        return match round.pool.kind {
+          :valley => :lead_away(elder.character)
+          :mountain => :lead_clear(elder.character)
+        }
       }
 
       :take_seat
@@ -70,6 +74,7 @@ pub fn Hint.words(self) -> Text {
     :fill_wake => "Swim over the great vent to fill her wake with heat."
     :pass_by(elder) => "Now glide slowly past {elder.title}."
     :lead_away(elder) => "{elder.title} is in the water. Lead the way across the pool."
+    :lead_clear(elder) => "{elder.title} is in the water. Lead the way, clear of the snowmelt."
     :snowmelt => "The snowmelt is draining her wake. Carry heat round it."
     :take_seat => "The best seat is free. Dash for it, and stop there!"
     :enjoy => "Ahh. The best seat is hers."

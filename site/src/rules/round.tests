@@ -394,3 +394,17 @@ test "in a wild mountain round, nobody enters a boulder, and no seat passes stra
     }
   }
 }
+
+test "with an elder in the water, the hint leads clear of the snowmelt only in the mountains" {
+  (kind, words) = each(
+    (Kind.mountain, "Hana is in the water. Lead the way, clear of the snowmelt."),
+    (Kind.valley, "Hana is in the water. Lead the way across the pool."),
+  )
+  var round = with_full_wake(Pool(1, kind: kind), shore.middle, Vector {})
+  while round.water.wake > 80_000 { round.water.stir(shore.middle, 0.1) }
+  seat = round.pool.seats[round.best_seat]
+  round.troop.join(:hana, seat + (shore.middle - seat).with_length(80.0))
+  expect round.holder() is none and round.chill() == 0.0
+  expect warmth.degrees(round.water.wake).round() == 42.0
+  expect coach.hint(round).words() == words
+}
