@@ -156,7 +156,7 @@ main > header { display: flex; flex-wrap: wrap; gap: 8px; align-items: center; j
 .guide b, .guide li::marker { color: var(--gold); font-weight: 600; }
 .keys { color: var(--soft); font-size: 0.85rem; }
 
-.shortcut-list { display: flex; gap: 16px; margin-top: 8px; }
+.shortcut-list { display: flex; flex-wrap: wrap; gap: 6px 16px; margin-top: 8px; }
 
 @media (hover: none) {
   .guide .keys { display: none; }

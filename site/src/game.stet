@@ -6,9 +6,15 @@ import ./rules/pool { Kind, SpringNumber, last_spring }
 import ./rules/records { Records, Score }
 import ./rules/round { Round }
 import ./rules/ticks { tick_seconds }
+import ./rules/vector { Vector }
 
 // After a stall, the game catches up by no more than this.
 const longest_frame_seconds = 0.25
+
+// A soak runs this many times as fast as play. On a slow machine it falls behind that, so that no
+// frame takes long.
+const soaking_speed = 12.0
+const longest_soaking_frame_seconds = 0.8
 
 pub type Phase = ready | playing | paused | over
 
@@ -26,6 +32,13 @@ pub var is_new_record = false
 // The time that has passed since the last tick.
 pub var spare_seconds = 0.0
 
+// A soak is the rest of the round, sped up and with nobody leading her. It outlasts a pause.
+pub var is_soaking = false
+
+// Whether the player is leading her, with the round at its usual speed.
+pub live is_steering = @phase == :playing and not @is_soaking
+pub live can_soak = @is_steering and @round.holder() == 0
+
 pub fn play() {
   if @phase is not (:ready | :paused) { return }
   controls.let_go()
@@ -34,6 +47,14 @@ pub fn play() {
 
 pub fn pause() {
   if @phase == :playing { @phase = :paused }
+}
+
+pub fn soak() {
+  if @can_soak { @is_soaking = true }
+}
+
+pub fn aim() -> Vector? {
+  if @is_steering { controls.aim(@round.youngster().position) } else { none }
 }
 
 pub fn best(kind: Kind, number: SpringNumber) -> Score? {
@@ -69,6 +90,7 @@ pub fn visit_next() {
 pub fn restart() {
   @round = @untouched
   @spare_seconds = 0.0
+  @is_soaking = false
   @phase = :ready
 }
 
@@ -78,15 +100,20 @@ task keep_time {
   var last_frame = await Window.next_frame()
   while not @round.is_over() {
     now = await Window.next_frame()
-    @spare_seconds += min((now - last_frame) / 1000.0, longest_frame_seconds)
+    @spare_seconds += seconds_to_play((now - last_frame) / 1000.0)
     last_frame = now
     while @spare_seconds >= tick_seconds {
-      @round.advance(controls.aim(@round.youngster().position))
+      @round.advance(aim())
       @spare_seconds -= tick_seconds
     }
   }
 
   finish()
+}
+
+fn seconds_to_play(frame_seconds: F64) -> F64 {
+  if not @is_soaking { return min(frame_seconds, longest_frame_seconds) }
+  min(frame_seconds * soaking_speed, longest_soaking_frame_seconds)
 }
 
 fn finish() {

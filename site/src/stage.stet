@@ -8,7 +8,7 @@ import ./game
 import ./paint/scene { Scene }
 import ./paint/signposts { Sign }
 import ./report { Legend }
-import ./rules/coach
+import ./rules/coach { Hint }
 import ./rules/grid
 import ./rules/pool { Kind }
 
@@ -25,7 +25,7 @@ pub view Stage() {
       on.pointercancel={controls.let_go()}
     ></canvas>
     if game.phase == :playing {
-      <p class="hint" role="status">{coach.hint(game.round).words()}</p>
+      <p class="hint" role="status">{hint().words()}</p>
     }
     if game.phase == :over { <Legend/> }
     if game.phase is :ready | :paused {
@@ -45,6 +45,10 @@ task show_pool {
   await next_draw()
   Window.scroll_into_view("gauges")
   Window.scroll_into_view("pool")
+}
+
+fn hint() -> Hint {
+  if game.is_soaking { coach.soaking_hint(game.round) } else { coach.hint(game.round) }
 }
 
 // The button keeps to the half of the pool that the signs aren't in.
@@ -89,13 +93,12 @@ fn animate(canvas: HTMLCanvasElement) {
 }
 
 fn paint(picture: Scene) {
-  aim = if game.phase == :playing { controls.aim(game.round.youngster().position) } else { none }
-  picture.paint(game.round, aim, game.spare_seconds, signs_on_show(picture))
+  picture.paint(game.round, game.aim(), game.spare_seconds, signs_on_show(picture))
 }
 
 // The great vent's sign comes back to the same place whenever the hint names it.
 fn signs_on_show(picture: Scene) -> List<Sign> {
-  is_vent_named = game.phase == :playing and coach.hint(game.round) == :fill_wake
+  is_vent_named = game.phase == :playing and hint() == :fill_wake
   if game.phase != :ready and not is_vent_named { return [] }
 
   signs = picture.signs_for(game.untouched)

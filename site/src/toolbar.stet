@@ -6,12 +6,13 @@ import ./game
 import ./sound
 import ./springs { SpringButton }
 
-pub type Command = pause | restart | mute
+pub type Command = pause | restart | mute | soak
 
 pub const commands = [
   shortcuts.Command { id: Command.pause, label: "Pause", keys: "p" },
   shortcuts.Command { id: Command.restart, label: "Start over", keys: "r" },
   shortcuts.Command { id: Command.mute, label: "Mute", keys: "m" },
+  shortcuts.Command { id: Command.soak, label: "Soak to the end", keys: "f" },
 ]
 
 // Some layouts, such as Colemak, have a command's letter on a key that steers. That key only
@@ -32,6 +33,7 @@ pub fn press(event: KeyEvent) {
     :pause => toggle_pause()
     :restart => game.restart()
     :mute => sound.toggle()
+    :soak => game.soak()
   }
 }
 

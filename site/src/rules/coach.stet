@@ -26,6 +26,8 @@ pub type Hint =
   | enjoy
   | beware(Character)
   | turned_out(Character)
+  | soaking
+  | soaking_unseated
 
 pub fn hint(round: Round) -> Hint {
   if round.chill() > 0.0 and round.water.wake >= empty_wake { return :snowmelt }
@@ -51,6 +53,11 @@ pub fn hint(round: Round) -> Hint {
       :take_seat
     }
   }
+}
+
+// Advice is no use during a soak, and would change too fast to read.
+pub fn soaking_hint(round: Round) -> Hint {
+  if round.holder() == 0 { :soaking } else { :soaking_unseated }
 }
 
 // The highest elder who is swimming near the best seat.
@@ -80,5 +87,7 @@ pub fn Hint.words(self) -> Text {
     :enjoy => "Ahh. The best seat is hers."
     :beware(elder) => "Enjoy it while it lasts. {elder.title} is close."
     :turned_out(elder) => "{elder.title} outranks her, and takes the seat."
+    :soaking => "Soaking to the end…"
+    :soaking_unseated => "An elder has turned her out. Skipping to the end…"
   }
 }

@@ -4,16 +4,24 @@ import ./round { Round }
 import ./shore
 import ./vector { Vector }
 
+// A player's `note` is told the aim of each tick, so that a page test can do the same.
+pub fn ignore(_aim: Vector) {}
+
+fn steer(edit round: Round, aim: Vector, note: fn(Vector)) {
+  note(aim)
+  round.advance(aim)
+}
+
 // Leads the youngster to a place, with the pointer at most `lead` ahead of her.
-pub fn swim_to(edit round: Round, place: Vector, lead: F64) {
+pub fn swim_to(edit round: Round, place: Vector, lead: F64, note: fn(Vector) = ignore) {
   while not round.is_over() and round.youngster().position.distance_to(place) > 16.0 {
     here = round.youngster().position
-    round.advance(here + (place - here).with_length(lead))
+    steer(edit round, here + (place - here).with_length(lead), note)
   }
 }
 
-pub fn hold(edit round: Round, place: Vector, ticks: Int) {
-  for _ in 0..ticks { round.advance(place) }
+pub fn hold(edit round: Round, place: Vector, ticks: Int, note: fn(Vector) = ignore) {
+  for _ in 0..ticks { steer(edit round, place, note) }
 }
 
 // Fills her wake at the great vent, passes the best seat, and swims across the pool.
@@ -31,38 +39,39 @@ pub fn leaning_on(round: Round, seat: Int) -> Vector {
   round.youngster().position + way.with_length(min(way.length() + 25.0, 58.0))
 }
 
-pub fn dash_to_best_seat(edit round: Round) {
+pub fn dash_to_best_seat(edit round: Round, note: fn(Vector) = ignore) {
   seat = round.pool.seats[round.best_seat]
-  for _ in 0..75 { round.advance(seat) }
+  hold(edit round, seat, 75, note: note)
 }
 
 // Plays a whole round as someone would who watches the elders, and waits for them to keep up. She
 // leads them straight across the pool.
-pub fn play_attentively(edit round: Round) {
+pub fn play_attentively(edit round: Round, note: fn(Vector) = ignore) {
   seat = round.pool.seats[round.best_seat]
-  play_route(edit round, [shore.middle + (shore.middle - seat) * 0.7])
+  play_route(edit round, [shore.middle + (shore.middle - seat) * 0.7], note: note)
 }
 
 // The same, but from the best seat she leads them to each of these places in turn.
-pub fn play_route(edit round: Round, route: [Vector]) {
+pub fn play_route(edit round: Round, route: [Vector], note: fn(Vector) = ignore) {
   (vent, seat) = (round.pool.vents[0].place, round.pool.seats[round.best_seat])
   while not round.is_over() {
-    swim_to(edit round, vent, 120.0)
-    hold(edit round, vent, 25)
-    swim_to(edit round, seat + (shore.middle - seat).with_length(60.0), 34.0)
-    for place in route { lead_elders_to(edit round, place) }
-    if round.holder() is none { dash_to_best_seat(edit round) }
-    while round.holder() == 0 and not round.is_over() { round.advance(seat) }
+    swim_to(edit round, vent, 120.0, note: note)
+    hold(edit round, vent, 25, note: note)
+    swim_to(edit round, seat + (shore.middle - seat).with_length(60.0), 34.0, note: note)
+    for place in route { lead_elders_to(edit round, place, note) }
+    if round.holder() is none { dash_to_best_seat(edit round, note: note) }
+    while round.holder() == 0 and not round.is_over() { steer(edit round, seat, note) }
   }
 }
 
-fn lead_elders_to(edit round: Round, place: Vector) {
+fn lead_elders_to(edit round: Round, place: Vector, note: fn(Vector)) {
   while round.water.wake > 40_000 and not round.is_over() {
     here = round.youngster().position
     if here.distance_to(place) < 20.0 { break }
     has_straggler =
       round.troop.monkeys[1..].any(elder => 75.0 < elder.position.distance_to(here) < 130.0)
-    round.advance(here + (place - here).with_length(if has_straggler { 18.0 } else { 36.0 }))
+    lead = if has_straggler { 18.0 } else { 36.0 }
+    steer(edit round, here + (place - here).with_length(lead), note)
   }
 }
 

@@ -1,0 +1,65 @@
+// A soak is the rest of a round with nobody leading her.
+import ./award
+import ./diary { Spell }
+import ./players
+import ./round { Round, round_ticks }
+import ./vector { Vector }
+import ../wording
+
+// Where the route that suits mountain spring 2 leads her at each tick.
+pub fn suited_aims() -> List<Vector> {
+  var round = Round(2, kind: :mountain), aims = List<Vector>()
+  route = [Vector { x: 490.0, y: 300.0 }, Vector { x: 640.0, y: 470.0 }]
+  players.play_route(edit round, route, note: aim => aims.push(aim))
+  aims
+}
+
+pub fn attentive_aims(number: Int) -> List<Vector> {
+  var round = Round(number), aims = List<Vector>()
+  players.play_attentively(edit round, note: aim => aims.push(aim))
+  aims
+}
+
+fn follow(edit round: Round, aims: [Vector]) {
+  for aim in aims { round.advance(aim) }
+}
+
+fn soak(edit round: Round) {
+  while not round.is_over() { round.advance(none) }
+}
+
+fn her_spells(round: Round) -> List<Spell> { round.diary.spells().filter(it => it.holder == 0) }
+
+test "a soak from tick 600 of mountain spring 2 ends just as waiting there would" {
+  set_time_limit(120s)
+  var round = Round(2, kind: :mountain)
+  follow(edit round, suited_aims()[..600])
+  expect round.holder() == 0 and round.score() == 260
+
+  var waited = copy round
+  players.hold(edit waited, round.pool.seats[round.best_seat], 2100)
+  soak(edit round)
+  expect round.score() == 260 + 2100 and round.diary == waited.diary
+  expect wording.seconds(round.score()) == "78.6 s" and award.yuzu_for(round.score()) == 3
+  expect wording.degrees(round.mean_warmth(round.best_seat)) == "40.3°"
+}
+
+test "a soak in her third spell of valley spring 1 runs that spell to the round's end" {
+  set_time_limit(120s)
+  var round = Round(1)
+  follow(edit round, attentive_aims(1)[..2400])
+  expect round.holder() == 0 and round.score() == 1348 and her_spells(round).size == 3
+  soak(edit round)
+  spells = her_spells(round)
+  expect wording.seconds(round.score()) == "54.9 s"
+  expect spells.size == 3 and spells[2].start + spells[2].ticks == round_ticks
+}
+
+test "a soak from tick 2,400 of valley spring 42 earns two yuzu" {
+  set_time_limit(120s)
+  var round = Round(42)
+  follow(edit round, attentive_aims(42)[..2400])
+  expect round.holder() == 0 and round.score() == 1153
+  soak(edit round)
+  expect wording.seconds(round.score()) == "48.4 s" and award.yuzu_for(round.score()) == 2
+}

@@ -1,0 +1,176 @@
+import test_tabs { BrowserTab, becomes_true, css, role, wait }
+import ./browsing { canvas, gauge, open, point_at }
+import ./rules/grid
+import ./rules/pool { Pool }
+import ./rules/shore { middle }
+import ./rules/soaks
+import ./rules/ticks { tick_seconds }
+import ./rules/vector { Vector }
+
+with test_tabs
+
+// Starts a round, and moves the mouse to each aim in time for its tick.
+fn follow(tab: BrowserTab, aims: [Vector]) {
+  scale = tab.bounding_box(canvas()).width / grid.width
+  tab.set_frame_rate(30)
+  tab.click("Start paddling")
+
+  // A test's frames are a whole 33 ms apart, so now and then a tick takes two.
+  var spare_seconds = 0.0
+  for tick, aim in aims {
+    if tick == 0 or aim != aims[tick - 1] { tab.point_at(canvas(), aim.x * scale, aim.y * scale) }
+    while spare_seconds < tick_seconds {
+      wait(33ms)
+      spare_seconds += 0.033
+    }
+
+    spare_seconds -= tick_seconds
+  }
+
+  tab.set_frame_rate(5)
+}
+
+// She sits down at tick 340, and from then on the route rests the mouse on the seat.
+fn at_tick_600_of_mountain_2() -> BrowserTab {
+  tab = open("/?mountain=2")
+  follow(tab, soaks.suited_aims()[..360])
+  wait(8s)
+  expect gauge(tab, "score") == "8.6 s"
+  tab
+}
+
+// A rougher lure, which is much quicker to test.
+fn take_best_seat(tab: BrowserTab, spring: Pool) {
+  tab.click("Start paddling")
+  browsing.lure(tab, spring)
+  point_at(tab, spring.seats[0])
+  expect becomes_true(5s, () => is_in_best_seat(tab))
+}
+
+fn is_in_best_seat(tab: BrowserTab) -> Bool { tab.count(css(".counting")) == 1 }
+
+// Even at five frames a second, a soak is four times as quick as waiting.
+fn reported_time(tab: BrowserTab) -> Text {
+  expect becomes_true(20s, () => tab.is_visible(css(".report")))
+  tab.texts(css("h2 b"))[0]
+}
+
+fn second_tile(tab: BrowserTab, kind: Str) -> Text {
+  tab.click(css(".spring"))
+  tab.click("{kind} springs")
+  words = tab.texts(css(".tiles small"))[1]
+  tab.click("Close")
+  words
+}
+
+// The clock shows whether a soak has begun.
+fn runs_at_usual_speed(tab: BrowserTab) -> Bool {
+  before = seconds_left(tab)
+  wait(2s)
+  before - seconds_left(tab) == 2
+}
+
+fn seconds_left(tab: BrowserTab) -> Int {
+  (minutes, seconds) = gauge(tab, "clock").cut(':')
+  60 * (minutes.to_int() else panic("no minutes")) + (seconds?.to_int() else panic("no seconds"))
+}
+
+test "F soaks to an ordinary report, whatever the pointer and keys do, and saves its own record" {
+  set_time_limit(10m)
+  tab = at_tick_600_of_mountain_2()
+  tab.press("f")
+  point_at(tab, middle * 2.0 - Pool(2, kind: :mountain).seats[0])
+  wait(1s)
+  expect gauge(tab, "clock") == "1:06" and tab.is_visible("Soaking to the end…")
+  tab.key_down("down")
+  expect reported_time(tab) == "78.6 s"
+  expect tab.is_visible(role(:img, "3 of 3 yuzu")) and tab.is_visible("Your best here yet")
+  expect tab.is_visible(role(:img, "A heat map of the round. The best seat averaged 40.3 °C."))
+  expect tab.attribute(css(".youngster rect"), "x") == "340"
+  expect tab.attribute(css(".youngster rect"), "width") == "2360"
+
+  // F does nothing on the report. If the round were saved again, it would only tie its record.
+  tab.press("f")
+  wait(1s)
+  expect reported_time(tab) == "78.6 s" and tab.is_visible("Your best here yet")
+  tab.reload()
+  expect second_tile(tab, "Mountain") == "3 elders, 78.6 s"
+  expect second_tile(tab, "Valley") == "3 elders" and tab.stored(:local, "records") is none
+}
+
+test "an elder who comes back during a soak turns her out, and the record stands" {
+  set_time_limit(5m)
+  tab = open("/")
+  tab.store(:local, "records", `{"best_scores":[[1,1800]]}`)
+  take_best_seat(tab, Pool(1))
+  expect seconds_left(tab) > 61
+  tab.press("f")
+  expect becomes_true(20s, () => tab.has_text(css(".hint"), "An elder has turned her out."))
+  earned = gauge(tab, "score")
+  expect reported_time(tab) == earned and not tab.is_visible("Your best here yet")
+  expect tab.stored(:local, "records") == `{"best_scores":[[1,1800]]}`
+}
+
+test "a soak that's given up saves nothing, and the next round is an ordinary one" {
+  set_time_limit(5m)
+  tab = open("/?mountain=2")
+  take_best_seat(tab, Pool(2, kind: :mountain))
+  tab.press("f")
+  expect not runs_at_usual_speed(tab)
+  if each(false, true) {
+    tab.click("Start over")
+  } else {
+    // The soak mustn't end behind the chooser.
+    tab.click(css(".spring"))
+    wait(20s)
+    tab.click(css(".tiles button:nth-child(3)"))
+  }
+
+  wait(20s)
+  expect (gauge(tab, "score"), gauge(tab, "clock")) == ("0.0 s", "1:30")
+  expect second_tile(tab, "Mountain") == "3 elders" and tab.stored_keys(:local).is_empty()
+  tab.click("Start paddling")
+  goal = middle + Vector { x: 60.0 }
+  point_at(tab, goal)
+  wait(1s)
+  expect runs_at_usual_speed(tab) and browsing.shows_youngster_at(tab, goal)
+}
+
+test "a soak can be paused, and carries on as a soak" {
+  set_time_limit(5m)
+  tab = open("/")
+  take_best_seat(tab, Pool(1))
+  tab.press("f")
+  wait(400ms)
+  tab.press("p")
+  left = seconds_left(tab)
+  wait(2s)
+  expect seconds_left(tab) == left
+  tab.click("Carry on")
+  point_at(tab, middle)
+  wait(1s)
+  expect is_in_best_seat(tab) and seconds_left(tab) < left - 2
+}
+
+test "F does nothing before the start, while she swims, in another seat, or in a pause" {
+  set_time_limit(5m)
+  tab = open("/")
+  expect tab.texts(css(".shortcut-list > span"))[3] == "F Soak to the end"
+  tab.press("f")
+  tab.click("Start paddling")
+  tab.press("f")
+  point_at(tab, Pool(1).seats[6])
+  wait(1s)
+  expect runs_at_usual_speed(tab)
+  expect becomes_true(3s, () => tab.texts(css(".doing"))[2] == "sitting")
+  tab.press("f")
+  expect runs_at_usual_speed(tab)
+
+  tab.press("r")
+  take_best_seat(tab, Pool(1))
+  tab.press("p")
+  tab.press("f")
+  tab.click("Carry on")
+  wait(1s)
+  expect runs_at_usual_speed(tab) and is_in_best_seat(tab)
+}
