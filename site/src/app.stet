@@ -4,8 +4,11 @@ import ./gauges { Gauges }
 import ./guide { Guide }
 import ./ladder { Ladder }
 import ./report { Report }
+import ./sound { Chimes, Speaker }
 import ./stage { Stage }
 import ./toolbar { Toolbar }
+
+with Chimes = Speaker {}
 
 view Page() {
   <main

@@ -6,6 +6,7 @@ import ./rules/shore { middle }
 import ./rules/soaks
 import ./rules/ticks { tick_seconds }
 import ./rules/vector { Vector }
+import ./sound { Chimes }
 
 with test_tabs
 
@@ -173,4 +174,24 @@ test "F does nothing before the start, while she swims, in another seat, or in a
   tab.click("Carry on")
   wait(1s)
   expect runs_at_usual_speed(tab) and is_in_best_seat(tab)
+}
+
+data Silence {}
+
+Silence is Chimes {
+  fn ring(self, _tune: [Int], _loudness: F64) {}
+}
+
+test "a soak rings only the report's chime, though the seat changes hands"
+    with Chimes = Silence {} {
+  set_time_limit(5m)
+  tab = open("/")
+  take_best_seat(tab, Pool(1))
+  seated = Chimes.ring.calls.size
+  wait(2s)
+  expect Chimes.ring.calls.size == seated + 2
+  tab.press("f")
+  expect becomes_true(20s, () => tab.has_text(css(".holder"), "Kenta"))
+  _ = reported_time(tab)
+  expect Chimes.ring.calls.size == seated + 3
 }

@@ -14,8 +14,9 @@ var audio: AudioContext? = none
 
 pub fn toggle() { @is_muted.set(not @is_muted.value) }
 
+// Both of these keep quiet during a soak, which would crowd their chimes together.
 task announce_holder {
-  run while game.phase == :playing
+  run while game.is_steering
 
   var holder = game.round.holder()
   loop {
@@ -33,7 +34,7 @@ task announce_holder {
 
 // Each second in the seat rings the next note of the scale.
 task count_seconds {
-  run while game.phase == :playing
+  run while game.is_steering
 
   loop {
     counted = game.round.score() / ticks_a_second
@@ -49,7 +50,21 @@ task announce_end {
 }
 
 fn play(tune: [Int], loudness: F64) {
-  if @is_muted.value { return }
+  if not @is_muted.value { Chimes.ring(tune, loudness) }
+}
+
+// It's a port so that a test can listen.
+pub port Chimes {
+  ring(tune: [Int], loudness: F64)
+}
+
+pub data Speaker {}
+
+pub Speaker is Chimes {
+  fn ring(self, tune: [Int], loudness: F64) { synthesize(tune, loudness) }
+}
+
+fn synthesize(tune: [Int], loudness: F64) {
   if @audio is none and window.supports("AudioContext") { @audio = AudioContext() }
   context = @audio else return
   for i, note in tune {
