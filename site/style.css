@@ -49,6 +49,10 @@ main {
   main .mountain .start { inset: auto auto 14px 14px; translate: none; }
   main .mountain .start.high { inset: 4px auto auto 14px; }
   main > .report { grid-row: 2 / 4; }
+  /* It shares the troop's row, and keeps to the foot of the window. */
+  main > .soak { grid-area: 3 / 2; align-self: end; width: 100%; }
+  main > .soak + .panel { grid-area: 3 / 2; }
+  main .hint.low { top: auto; bottom: 10px; }
 
   main .hint, main .legend {
     position: absolute;
@@ -96,12 +100,15 @@ main > header { display: flex; flex-wrap: wrap; gap: 8px; align-items: center; j
 
 .stage { position: relative; }
 
-.stage > canvas {
+.stage > canvas, .over-pool {
   display: block;
   width: 100%;
   max-width: calc(var(--pool-height) * 1.2);
   margin-inline: auto;
   aspect-ratio: 6 / 5;
+}
+
+.stage > canvas {
   border-radius: 18px;
   background: #113752;
   box-shadow: 0 18px 50px rgb(0 0 0 / 0.4);
@@ -118,6 +125,26 @@ main > header { display: flex; flex-wrap: wrap; gap: 8px; align-items: center; j
   font-size: 1.05rem;
   box-shadow: 0 6px 24px rgb(0 0 0 / 0.4);
 }
+
+.over-pool { position: absolute; inset: 0 0 auto; container-type: inline-size; pointer-events: none; }
+
+.over-pool .soak {
+  position: absolute;
+  translate: -50% -50%;
+  height: auto;
+  min-height: 0;
+  aspect-ratio: 1;
+  padding: 0;
+  border-radius: 50%;
+  font-size: max(1.75cqw, 9px);
+  line-height: 1.1;
+  white-space: normal;
+  text-wrap: balance;
+  box-shadow: 0 0 0 2px #10152a, 0 3px 14px rgb(0 0 0 / 0.5);
+  pointer-events: auto;
+}
+
+main > .soak { position: sticky; bottom: 8px; z-index: 1; justify-self: end; height: 46px; border-radius: 23px; }
 
 .gauges { display: grid; grid-template-columns: 1fr 1fr; gap: 8px; margin: 0; }
 .gauges > div { padding: 9px 14px; border-radius: var(--radius); background: var(--panel); }

@@ -4,6 +4,7 @@ import ./gauges { Gauges }
 import ./guide { Guide }
 import ./ladder { Ladder }
 import ./report { Report }
+import ./soaking { FingerButton }
 import ./sound { Chimes, Speaker }
 import ./stage { Stage }
 import ./toolbar { Toolbar }
@@ -25,6 +26,7 @@ view Page() {
     </header>
     if game.phase != :over { <Gauges/> }
     <Stage/>
+    if game.can_soak and not soaking.is_on_bank { <FingerButton/> }
     match game.phase {
       :ready | :paused => <Guide/>
       :playing => <Ladder/>

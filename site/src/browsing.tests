@@ -36,6 +36,14 @@ pub fn color_at(tab: BrowserTab, place: Vector) -> TestColor {
   tab.color_at(canvas(), pixel.x, pixel.y)
 }
 
+pub fn is_in_window(tab: BrowserTab, target: Str, width: Int, height: Int) -> Bool {
+  box = tab.bounding_box(target)
+  box.x > -1.0
+    and box.y > -1.0
+    and box.x + box.width < F64(width) + 1.0
+    and box.y + box.height < F64(height) + 1.0
+}
+
 // Looks for the yellow fruit on her head.
 pub fn shows_youngster_at(tab: BrowserTab, place: Vector) -> Bool {
   color = color_at(tab, place + Vector { x: 2.0, y: -26.0 })

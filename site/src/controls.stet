@@ -26,6 +26,9 @@ var pointer: Vector? = none
 var held_keys = Set<Text>()
 var is_dashing = false
 
+// Whether the last thing to point at the pool was a finger.
+pub var is_touching = false
+
 pub fn aim(youngster: Vector) -> Vector? {
   heading = Vector { x: held(:right) - held(:left), y: held(:down) - held(:up) }
   if heading == Vector {} { return @pointer }
@@ -37,8 +40,13 @@ fn held(direction: Direction) -> F64 {
 }
 
 // The event gives pixels on the screen, and the picture may be shown at any size.
+pub fn place_of(event: PointerEvent) -> Vector {
+  Vector { x: event.x, y: event.y } * (grid.width / event.width)
+}
+
 pub fn point(event: PointerEvent) {
-  @pointer = Vector { x: event.x, y: event.y } * (grid.width / event.width)
+  @pointer = place_of(event)
+  @is_touching = event.touch
 }
 
 // A finger that lifts leaves its mark, so that a tap sends her there.

@@ -1,5 +1,5 @@
 import test_tabs { BrowserTab, css, open_blank_tab, wait }
-import ./browsing { canvas }
+import ./browsing { canvas, is_in_window }
 import ./rules/vector { Vector }
 
 with test_tabs
@@ -10,14 +10,6 @@ fn open_in(width: Int, height: Int, address: Str) -> BrowserTab {
   tab.visit(address)
   tab.set_frame_rate(5)
   tab
-}
-
-fn is_in_window(tab: BrowserTab, target: Str, width: Int, height: Int) -> Bool {
-  box = tab.bounding_box(target)
-  box.x > -1.0
-    and box.y > -1.0
-    and box.x + box.width < F64(width) + 1.0
-    and box.y + box.height < F64(height) + 1.0
 }
 
 test "in a squarish window, a round begins with the whole pool and the clock in view" {

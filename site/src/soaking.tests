@@ -64,6 +64,8 @@ fn second_tile(tab: BrowserTab, kind: Str) -> Text {
   words
 }
 
+fn is_offered(tab: BrowserTab) -> Bool { tab.is_visible(role(:button, "Soak to the end")) }
+
 // The clock shows whether a soak has begun.
 fn runs_at_usual_speed(tab: BrowserTab) -> Bool {
   before = seconds_left(tab)
@@ -83,6 +85,7 @@ test "F soaks to an ordinary report, whatever the pointer and keys do, and saves
   point_at(tab, middle * 2.0 - Pool(2, kind: :mountain).seats[0])
   wait(1s)
   expect gauge(tab, "clock") == "1:06" and tab.is_visible("Soaking to the end…")
+  expect not is_offered(tab)
   tab.key_down("down")
   expect reported_time(tab) == "78.6 s"
   expect tab.is_visible(role(:img, "3 of 3 yuzu")) and tab.is_visible("Your best here yet")
@@ -91,6 +94,7 @@ test "F soaks to an ordinary report, whatever the pointer and keys do, and saves
   expect tab.attribute(css(".youngster rect"), "width") == "2360"
 
   // F does nothing on the report. If the round were saved again, it would only tie its record.
+  expect not is_offered(tab)
   tab.press("f")
   wait(1s)
   expect reported_time(tab) == "78.6 s" and tab.is_visible("Your best here yet")
@@ -153,27 +157,101 @@ test "a soak can be paused, and carries on as a soak" {
   expect is_in_best_seat(tab) and seconds_left(tab) < left - 2
 }
 
-test "F does nothing before the start, while she swims, in another seat, or in a pause" {
+test "there's no soak before the start, while she swims, in another seat, or in a pause" {
   set_time_limit(5m)
   tab = open("/")
   expect tab.texts(css(".shortcut-list > span"))[3] == "F Soak to the end"
+  expect not is_offered(tab)
   tab.press("f")
   tab.click("Start paddling")
+  expect not is_offered(tab)
   tab.press("f")
   point_at(tab, Pool(1).seats[6])
   wait(1s)
   expect runs_at_usual_speed(tab)
   expect becomes_true(3s, () => tab.texts(css(".doing"))[2] == "sitting")
+  expect not is_offered(tab)
   tab.press("f")
   expect runs_at_usual_speed(tab)
 
   tab.press("r")
   take_best_seat(tab, Pool(1))
   tab.press("p")
+  expect not is_offered(tab)
   tab.press("f")
   tab.click("Carry on")
   wait(1s)
-  expect runs_at_usual_speed(tab) and is_in_best_seat(tab)
+  expect runs_at_usual_speed(tab) and is_offered(tab)
+}
+
+// Takes the mouse from the seat to the button's middle, in a straight line and in one second.
+fn reach_for_button(tab: BrowserTab, seat: Vector) {
+  (stage, button) = (tab.bounding_box(css(".stage")), tab.bounding_box(css(".soak")))
+  start = browsing.on_screen(tab, seat) + Vector { x: tab.bounding_box(canvas()).x - stage.x }
+  end = Vector {
+    x: button.x + button.width / 2.0 - stage.x,
+    y: button.y + button.height / 2.0 - stage.y,
+  }
+
+  tab.set_frame_rate(30)
+  for step in 1..=30 {
+    mouse = start + (end - start) * (F64(step) / 30.0)
+    tab.point_at(css(".stage"), mouse.x, mouse.y)
+    wait(33ms)
+    expect is_in_best_seat(tab)
+  }
+
+  tab.set_frame_rate(5)
+}
+
+test "a mouse goes from the seat to the button without leading her off, and a click soaks" {
+  set_time_limit(10m)
+  tab = at_tick_600_of_mountain_2()
+  reach_for_button(tab, Pool(2, kind: :mountain).seats[0])
+  tab.pointer_down()
+  tab.pointer_up()
+  expect reported_time(tab) == "78.6 s" and tab.count(css(".youngster rect")) == 1
+}
+
+test "in a small window too, the mouse can reach the button, and any other way leads her off" {
+  set_time_limit(5m)
+  (width, height) = each((390, 800), (844, 390))
+  seat = Pool(1).seats[0]
+  tab = open("/")
+  tab.resize(width, height)
+  take_best_seat(tab, Pool(1))
+  expect browsing.is_in_window(tab, css(".soak"), width, height)
+  reach_for_button(tab, seat)
+  point_at(tab, seat + (middle - seat).with_length(45.0))
+  wait(200ms)
+  expect not is_in_best_seat(tab) and not is_offered(tab)
+}
+
+test "a finger's button is in view and off the pool, so that taps at the seat start no soak" {
+  set_time_limit(5m)
+  (width, height) = each((390, 800), (844, 390))
+  tab = test_tabs.open_blank_tab()
+  tab.add_touch_screen()
+  tab.resize(width, height)
+  tab.visit("/")
+  tab.set_frame_rate(5)
+  tab.tap("Start paddling")
+  browsing.lure(tab, Pool(1))
+
+  // The finger is still down when she sits and the button appears.
+  seat = browsing.on_screen(tab, Pool(1).seats[0])
+  tab.finger_down(canvas(), seat.x, seat.y)
+  expect becomes_true(5s, () => is_offered(tab))
+  tab.finger_up()
+  tab.finger_down(canvas(), seat.x, seat.y)
+  tab.finger_up()
+  expect runs_at_usual_speed(tab) and is_offered(tab)
+
+  (pool, button) = (tab.bounding_box(canvas()), tab.bounding_box(css(".soak")))
+  expect button.x >= pool.x + pool.width or button.y >= pool.y + pool.height
+  expect browsing.is_in_window(tab, css(".soak"), width, height) and button.height >= 44.0
+  tab.tap(css(".soak"))
+  expect reported_time(tab) != "0.0 s"
 }
 
 data Silence {}

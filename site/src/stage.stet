@@ -11,6 +11,7 @@ import ./report { Legend }
 import ./rules/coach { Hint }
 import ./rules/grid
 import ./rules/pool { Kind }
+import ./soaking { BankButton }
 
 pub view Stage() {
   <div class="stage {game.round.pool.kind.name}">
@@ -19,14 +20,15 @@ pub view Stage() {
       role="img"
       aria-label={description()}
       on.mount={await animate(element)}
-      on.pointerdown={controls.point(event)}
-      on.pointermove={controls.point(event)}
+      on.pointerdown={point(event)}
+      on.pointermove={point(event)}
       on.pointerleave={controls.leave(event)}
       on.pointercancel={controls.let_go()}
     ></canvas>
     if game.phase == :playing {
-      <p class="hint" role="status">{hint().words()}</p>
+      <p class="hint" class.low={soaking.is_near_top()} role="status">{hint().words()}</p>
     }
+    if soaking.is_on_bank { <BankButton/> }
     if game.phase == :over { <Legend/> }
     if game.phase is :ready | :paused {
       <button class="primary start" class.high={has_signs_below()} autofocus on.click={game.play()}>
@@ -35,6 +37,10 @@ pub view Stage() {
       </button>
     }
   </div>
+}
+
+fn point(event: PointerEvent) {
+  if not soaking.is_reaching_for_button(event) { controls.point(event) }
 }
 
 // The page may have been scrolled to the button or the guide, and in play the arrow keys can't

@@ -15,6 +15,9 @@ const drifting_speed = 24.0
 // Up to this speed she glides, and keeps the heat in her wake.
 pub const gliding_speed = 110.0
 
+// Unless she's led further than this from her seat, she stays in it.
+pub const staying_distance = seat_radius * 1.4
+
 // What the claims mean by being at a seat. It's spelled out, so that no one slip can widen both it
 // and the code.
 pub spec fn is_beside(monkey: Monkey, seat: Vector) -> Bool {
@@ -105,7 +108,7 @@ pub fn youngster_move(
   if pool.seat_near(youngster.position, seat_radius) is some(seat)
       and youngster.may_sit(seat, pool.seats[seat], elders) {
     place = pool.seats[seat]
-    if (aim else place).distance_to(place) <= seat_radius * 1.4 { return :sit(seat, place) }
+    if (aim else place).distance_to(place) <= staying_distance { return :sit(seat, place) }
   }
 
   velocity = if aim is some(target) {

@@ -1,0 +1,41 @@
+// The button that soaks to the end. A mouse needs it right beside the seat, and a finger needs it
+// well away, where no tap at the seat can land on it.
+import icons { Icon }
+import ./controls
+import ./game
+import ./rules/bank { button_radius }
+import ./rules/grid
+
+pub live is_on_bank = game.can_soak and not controls.is_touching
+
+live best_seat = game.untouched.pool.seats[game.untouched.best_seat]
+live button_place = bank.button_place(game.untouched.pool, @best_seat)
+
+pub fn is_reaching_for_button(event: PointerEvent) -> Bool {
+  @is_on_bank
+    and not event.touch
+    and bank.is_on_way(controls.place_of(event), @best_seat, @button_place)
+}
+
+// Whether the button is where the hint usually goes.
+pub fn is_near_top() -> Bool { @is_on_bank and @button_place.y < 150.0 }
+
+pub view BankButton() {
+  <div class="over-pool">
+    <button
+      class="primary soak"
+      style.left="{100.0 * @button_place.x / grid.width}%"
+      style.top="{100.0 * @button_place.y / grid.height}%"
+      style.width="{200.0 * button_radius / grid.width}%"
+      on.click={game.soak()}
+    >
+      "Soak to the end"
+    </button>
+  </div>
+}
+
+pub view FingerButton() {
+  <button class="primary soak" on.click={game.soak()}>
+    <Icon name={icons.fast_forward}/>"Soak to the end"
+  </button>
+}
