@@ -54,6 +54,8 @@ pub fn soak() {
 }
 
 pub fn aim() -> Vector? {
+  claim if @is_soaking { result is none }
+
   if @is_steering { controls.aim(@round.youngster().position) } else { none }
 }
 
