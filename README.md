@@ -19,20 +19,22 @@ It's written in Stet, whose pages are experimental. This one has been tried only
 ## Soak to the end
 
 While a round is being played and she's in the best seat, "Soak to the end", or F, skips the wait.
-The rest of the round plays out several times as fast, with nobody leading her and no chimes, and
-ends in an ordinary report. At any other time there's no button, and F does nothing.
+The rest of the round plays out twelve times as fast, or less on a slow machine, with nobody leading
+her and no chimes, and ends in an ordinary report. At any other time there's no button, and F does
+nothing.
 
-- **An elder can still turn her out.** The ticket asks for the time that was left to be added to
-  hers, and it is whenever she'd have kept the seat by waiting. But a senior who tries her seat
-  always gets it, and she scores only while she's in it, and those rules come first. Otherwise one
-  tick in the seat would beat records that were earned. If she's turned out, the hint says so, and
-  she drifts until the round ends.
+- **An elder can still turn her out.** All the time that was left is added to hers whenever she'd
+  have kept the seat by waiting. But a senior who tries her seat gets it, and she scores only while
+  she's in it, and those rules come first. Otherwise a moment in the seat would beat records that
+  were earned. If she's turned out, the hint says so, and she drifts until the round ends.
 - **A soak can't be called off.** The pointer and the steering keys no longer lead her. It can be
   paused, and carries on as a soak. Starting over or choosing another spring saves nothing.
 - **For a mouse,** the button is on the bank beside the best seat, just beyond the 39.2 units within
-  which the pointer keeps her seated. While it's offered, a mouse that's on it, or in the gap between
-  it and the seat, doesn't lead her. Everywhere else the mouse leads her as ever.
-- **For a finger,** the button is outside the pool, so that no tap at the seat can land on it.
+  which the pointer keeps her seated. While it's offered, a mouse that's on it, or in the gap
+  between it and the seat, doesn't lead her. Everywhere else the mouse leads her as ever. If the
+  button is near the top, the hint moves to the bottom.
+- **For a finger,** the button is below or beside the pool, so that no tap at the seat can land on
+  it. In a very small window it covers a corner of the picture.
 
 ## Two kinds of spring
 
@@ -147,6 +149,9 @@ Distances are in the units of the picture, which is 864 by 720, and a cell of wa
 - **Her score** starts at 0, and goes up by one for each tick that she ends in the best seat, and
   for no other. A round stops after 2,700 ticks (`Round.advance`). That those take 90 seconds is
   only tested.
+- **During a soak she's given no aim,** whatever the pointer and keys do (`game.aim`). The rules
+  above hold for a soak's ticks as for any others. A mouse within 39.2 units of the best seat never
+  counts as on its way to the button (`bank.is_on_way`). The rest of soaking is only tested.
 - **A record** is never lowered, and a round is her best yet just when it scores something and beats
   the record (`Records.add`). That the page saves it under its own kind, leaves the other kind's
   alone, and says so, is only tested.
@@ -179,6 +184,9 @@ run time. So is a saved score, which has to be from 0 to 2,700 ticks when it's r
 - The controls, the clock, the hints, the saved records, and what the page shows. Page tests read
   back its figures, and sample the colors of the water, the monkeys, the boulders, the streams and
   the heat map, where her glides have to be solid and her splashes dotted.
+- A soak: when it's offered, its pace, its report and record, its silence, and giving it up. In all
+  9,999 springs of each kind, the mouse's button is in the picture, with its middle beyond where
+  anyone swims. No straight line to it from the seat leads her off.
 - The pool is in view when play begins, and the toolbar and the heat map's figures aren't hidden.
   Each is tried in several sizes of window.
 
@@ -190,7 +198,7 @@ steam and ice, were only looked at.
 - site/src/rules/ is the game, with no vars or views. `round.stet` runs a tick: the elders choose
   (`feeling`), everyone moves (`swimming`, `troop`), and the heat follows (`currents`, `water`).
   `turns.stet` spells out what's proved about a tick. `terrain` lays out a mountain spring's
-  boulders (`boulder`) and streams (`snowmelt`).
+  boulders (`boulder`) and streams (`snowmelt`), and `bank` places the mouse's button for a soak.
 - site/src/paint/ draws it.
 - site/src/ has the state (`game`, `controls`, `sound`) and the views.
 
