@@ -99,71 +99,85 @@ Distances are in the units of the picture, which is 864 by 720, and a cell of wa
 
 ### Proved
 
+A round is played in ticks, 30 to a second. A monkey within 28 units of a seat is *at* it.
+
+**Rank and seats**
+
 - **No two monkeys share a rank,** or a seat, and no rank ever changes (`Troop`).
 - **A monkey is turned out of a seat only by one of strictly higher rank,** who then sits in it. A
   senior who tries a junior's seat, or an empty one, gets it unless someone higher still is at it
-  (`Troop.make`). Whoever ends a tick in a seat began it within 28 units of that seat
-  (`Round.advance`).
-- **Nobody takes a seat from under a senior.** No monkey climbs into a seat while a senior is within
-  28 units of it (`Round.advance`). That getting clear takes more than a tick, so that a seat never
-  passes straight to a junior, is only tested.
+  (`Troop.make`). Nobody takes a seat without being at it (`Round.advance`).
+- **Nobody takes a seat from under a senior.** No monkey climbs into a seat while a senior is at it
+  (`Round.advance`). That a senior takes more than a tick to get clear, so that a seat never passes
+  straight to a junior, is only tested.
 - **An elder who's at her seat keeps it,** unless a senior takes it or she can feel warmer water
   (`Round.advance`). That a sitter is always at her seat, with no boulder near enough to hide it, is
   only tested.
-- **Mame, beside just one seat, sits or stays sitting** exactly when no senior is in her way and she
-  isn't being led more than 39.2 units from it (`swimming.youngster_move`). How she swims is only
-  tested.
-- **A junior never pushes a senior aside.** In a tick, each monkey makes her own move, and only her
-  seniors can alter it (`Round.advance`). A swimmer who touches none of them, and no boulder, isn't
-  nudged (`Monkey.after`). How far a nudge takes her is only tested.
-- **No monkey's middle is ever inside a boulder,** at the start (`Round.new`) or after any tick,
-  however she moves or is nudged. In each tick she stays put, or moves along a line that no boulder
-  blocks (`Round.advance`). That `Boulder.blocks` finds every boulder between a line's ends is only
-  tested, here and wherever a boulder hides something. So is getting round one.
-- **Elders choose from the water that they can feel nearby.** An elder ends a tick in the same
-  place and seat wherever her juniors are, wherever the player is pointing, however the currents
-  have been stirred, and however warm the water is that she and her seniors can't reach, or that a
-  boulder hides from them (`turns.stet`). So Mame can move the elders only by changing the warmth
-  near them. Nearby means her own cell and those whose middles are within her reach, which is never
-  more than 23 cells across or down (`feeling.is_nearby`).
-- **What she chooses** is nearby, and no boulder blocks her line to it. Unless it's a seat to rest
-  in, it's warmer than where she is. A swimmer chooses something if any spot that she feels is more
-  than 0.04 °C warmer, though it may be a cooler seat. A sitter who has rested for 11 seconds
-  chooses to leave if one is more than 1.3 °C warmer. If she picks open water, it's the warmest that
-  she feels (`feeling.wish`). That those spots are close enough together to find a ribbon, and how
-  else she weighs a seat's comfort, are only tested.
-- **Where she goes.** She steers straight for what she chose, and sits once she's beside the seat.
-  With no wish she steers with the pool's own circling, and if she's at rest in still water, she
-  makes no move (`swimming.elder_move`). Turning that steering into motion (`swimming.swim`) is
-  otherwise only tested: she arrives, stays in the water, and keeps to her pace unless a senior
-  nudges her. So are the currents themselves.
+- **Mame sits when she may.** At just one seat, she sits or stays sitting exactly when no senior is
+  in her way and she isn't being led more than 39.2 units from it (`swimming.youngster_move`).
+- **A junior never pushes a senior aside.** In a tick, each monkey makes her own move, and no junior
+  can alter it (`Round.advance`). A swimmer who touches no senior and no boulder isn't nudged
+  (`Monkey.after`).
+
+**How the elders choose and move**
+
+- **Elders choose from the water that they can feel nearby,** so Mame can move them only by changing
+  the warmth near them. An elder's move doesn't depend on her juniors, the pointer or Mame's eddies,
+  or on water that she and her seniors can't feel (`turns.stet`). She feels only what's within her
+  reach, at most 23 cells across or down, and isn't behind a boulder (`feeling.is_nearby`).
+- **An elder goes for warmth.** She tries the seats that she may take, and a scatter of spots in the
+  open water. These rules are proved of the places that she tries (`feeling.wish`). Which spots
+  those are, and so that she notices a ribbon at all, is only tested, as is how else she weighs a
+  seat's comfort.
+  - What she chooses is nearby, and not behind a boulder. Unless it's a seat to rest in, it's warmer
+    than where she is. If it's open water, it's the warmest that she tried.
+  - A swimmer always chooses somewhere if a place is over 0.04 °C warmer, though she may settle for
+    a cooler seat.
+  - A sitter who has rested for 11 seconds chooses to leave if a place is over 1.3 °C warmer.
+- **She steers straight for what she chose,** and if it's a seat, sits once she's at it. With
+  nothing chosen she goes with the pool's own circling, and at rest in still water she stays put
+  (`swimming.elder_move`).
+- **No monkey's middle is ever inside a boulder,** however she moves or is nudged, and she never
+  passes through one (`Round.new` and `Round.advance`).
+
+**Heat**
+
 - **Stirring never makes any water hotter than the vents.** No temperature can pass theirs
   (`Warmth`). Strokes, currents and cooling never even raise the hottest water in the pool
-  (`Water`), and during a round heat is let in only around a vent (`Round.advance`). That includes
-  the faint seep around the great vent, which spans the pool.
-- **A ribbon or a splash changes no water that a boulder hides from Mame** (`Water.stir`). That it
-  draws on none, and that currents carry no heat through, are only tested.
+  (`Water`). Only the vents add heat (`Round.advance`), but which water they warm is only tested.
+- **A ribbon or a splash changes no water behind a boulder** (`Water.stir`). That a round gives the
+  water the right boulders, and Mame's true place, is only tested. So is that a stroke draws no heat
+  from behind one, and that currents carry none through.
 - **Snowmelt never warms** any water or her wake, or takes either below 34 °C (`Water.chill` and
   `Water.chill_wake`). Where it cools, and by how much, are only tested.
+
+**The score and the page**
+
 - **The best seat** is the warmest when the round begins (`Round.new`), and stays the best seat.
 - **Her score** starts at 0, and goes up by one for each tick that she ends in the best seat, and
   for no other. A round stops after 2,700 ticks (`Round.advance`). That those take 90 seconds is
   only tested.
-- **During a soak she's given no aim,** whatever the pointer and keys do (`game.aim`). The rules
-  above hold for a soak's ticks as for any others. A mouse within 39.2 units of the best seat never
-  counts as on its way to the button (`bank.is_on_way`). The rest of soaking is only tested.
-- **A record** is never lowered, and a round is her best yet just when it scores something and beats
-  the record (`Records.add`). That the page saves it under its own kind, leaves the other kind's
-  alone, and says so, is only tested.
-- **On the canvas,** each seat's tag on the heat map is given that seat's own figure, and only the
-  best seat's is gold (`chart.paint_seats`). There are as many dotted rings as elders, and each is
-  given an elder's place and reach, and the boulders (`cues.paint_reaches`). A name tag is given
-  that elder's own rank and name (`labels.paint_name`). These stop at the calls that paint. That a
-  seat's figure is its mean, and the bite that a boulder takes out of a ring, are only tested.
+- **A round never lowers a record,** and is her best yet just when it scores something and beats the
+  record (`Records.add`). Saving it under its own kind, and showing it, are only tested. If a kind's
+  saved records can't be read, as when one is outside 0 to 90 seconds, they all start afresh.
+- **Nobody leads her during a soak.** It's proved that the controls then give no aim (`game.aim`),
+  and only tested that the round takes its aim from there. A mouse that's near enough to keep her in
+  the best seat is never taken to be on its way to the button (`bank.is_on_way`).
+- **The canvas is asked to paint the right tags.** On the heat map, each seat's tag has that seat's
+  own figure, and only the best seat's is gold (`chart.paint_seats`). That the figure is its mean is
+  only tested. A name tag has that elder's own rank and name (`labels.paint_name`).
+- **A dotted ring shows a monkey's reach.** There are as many rings as elders, and each is given
+  some monkey's place and reach (`cues.paint_reaches`). Nothing checks that every elder gets her
+  own. The bite that a boulder takes out of a ring is only tested.
 
-The proofs about the rules are about calls that return, and don't rule out a panic, except in
-`water.stet` and `warmth.stet`. Elsewhere, an index or a sum that isn't proved safe is checked at
-run time. So is a saved score, which has to be from 0 to 2,700 ticks when it's read.
+**Gaps that these rules share**
+
+- Whether a boulder lies between two places (`Boulder.blocks`) is only tested. Every rule about
+  passing through a boulder, or being behind one, relies on it.
+- How steering turns into motion is only tested: that a monkey arrives, gets round boulders, stays
+  in the water and keeps to her pace, and how far a nudge takes her. So are the currents.
+- The proofs don't rule out a panic, except in `water.stet` and `warmth.stet`. Elsewhere, an index
+  or a sum that isn't proved safe is checked at run time.
 
 ### Only tested
 
@@ -175,8 +189,8 @@ run time. So is a saved score, which has to be from 0 to 2,700 ticks when it's r
   could still get by.
 - A glide carries heat far and lures an elder away, and a sprint does neither.
 - Left in peace, the top elder keeps the best seat, and a scripted player can win it from her. Both
-  are tried on a few valley springs and 24 mountain ones, so nothing promises that every spring can
-  be won.
+  are tried on a few valley springs and 24 mountain ones. In some others, such as valley spring 4,
+  she gets up by herself, and nothing promises that every spring can be won.
 - In all 9,999 springs of each kind, the seats and vents are in the water and clear of each other,
   and any boulders and streams have the numbers, sizes and room given above.
 - No sign covers a name tag. That's tried in springs 1 to 40 of each kind with several sizes of
