@@ -70,3 +70,62 @@ In a scratch copy, `stet prove` passed with all five of these slips. README.md n
 - The round's water is made without the spring's boulders.
 - No elder feels any open water.
 - The clock steers her by the pointer during a soak.
+
+## 2027-01-09, a second look, of commit ff8dc36
+
+The program is the same as above, so those three bugs stand. I looked where that review didn't.
+
+### What I tried
+
+- **The built page, in headless Chromium:** a reset of the browser's graphics, a slowed processor,
+  high-contrast colors, two fingers, a pen, storage that's refused, turning and resizing the window,
+  a key held as the round ends, and what the start button covers in springs 1 to 40 of each kind.
+  The ticket's cases 2 and 3 gave their times, yuzu and records when I soaked by the button. With
+  storage refused, the page plays on, and says that it couldn't save. No real phone was tried.
+- **The rules, in a native build:** 240 rounds, in springs 1 to 60 of each kind, scripted or with
+  nobody steering. I looked for hints that mislead or flicker, seats that flicker, and elders who
+  get stuck. I found no break of SPEC.md's rules, and no lost record.
+
+### Bugs, worst first
+
+1. **After the browser resets its graphics, the picture stays broken, and she isn't drawn where the
+   pointer leads her.**
+   - Input: `?spring=1` at 1280 by 800, with the canvas on the GPU. Start, pause, and restart
+     Chromium's GPU process, as a driver's reset would. I used DevTools' `Browser.crashGpuProcess`,
+     with `--use-gl=angle --use-angle=swiftshader --enable-unsafe-swiftshader
+     --ignore-gpu-blocklist --enable-gpu-rasterization`. Then press R, and start again.
+   - Right: the picture comes back, since the browser restores the canvas, and tells the page so.
+     README.md says that she follows the pointer, and SPEC.md that a round ends with a heat map.
+   - Seen: the shore is gone, and the rest shrinks into the top left corner, to 80% of its size.
+     With the mouse at (626, 474), she comes to rest at about (503, 380). At a pixel ratio of 1.5,
+     `?mountain=2` shrinks to 57%, and its boulders are only dark holes. Starting over doesn't mend
+     it, though choosing another spring does. A reset on the report leaves the heat map and the
+     portraits blank.
+2. **With high-contrast colors, the yuzu and the heat map's scale can't be seen.**
+   - Input: emulate `forced-colors: active`, which Windows' contrast themes turn on, and finish the
+     ticket's case 3.
+   - Right: the report shows two yuzu of three, and the legend says which color is which warmth.
+   - Seen: the yuzu's row is empty, and there's a blank between "34.0°" and "44.0°". The map itself
+     keeps its colors, and the times and the seats' figures can be read.
+
+### For the owner to decide
+
+- **A finger that's resting on the seat stops another from soaking.** At 390 by 800, hold one
+  finger on the best seat of mountain spring 2, as she's led there, and tap "Soak to the end" with
+  a second. Nothing happens. The same tap works once the first finger has lifted.
+- **On a phone on its side, "Start paddling" can hide an elder's name and rank.** At 844 by 390,
+  `?mountain=7` hides "4 Kenta" and half of Kenta. By measurement, a whole tag is hidden in 5 of
+  mountain springs 1 to 40 at that size, and in 12 at 667 by 375. It's clear at 1024 by 600 and
+  1280 by 800. README.md promises this only of the signs.
+- **On a slow machine, a soak is hardly "several times quicker".** The last 78 seconds of mountain
+  spring 2 took 7.6 s here, with no GPU. With the processor slowed four times they took 27 s, and
+  at six times 38 s, with frames of up to 0.6 s. README.md allows for a slower soak.
+- **An arrow key that's held as the round ends scrolls the heat map away.** At 900 by 900, half a
+  second of the down arrow took the top quarter of the map out of the window.
+- **Turning a small phone during a round can leave the pool partly out of view.** At 568 by 320,
+  its bottom 40% and the hint are then below the window, and the clock runs on.
+- **The heat map's figures don't always grow when the window shrinks.** On the report, going from
+  900 by 700 to 420 by 800 left them about 6 pixels high, where the page aims for 9.5.
+- **The hint can name the wrong threat, or change too fast to read.** With the scripted player in
+  mountain spring 3, it says "Hana is close" until tick 646, when Goro turns her out. In mountain
+  spring 31, it changes seven times in the second from tick 1,310.
