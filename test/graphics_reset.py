@@ -1,0 +1,73 @@
+#!/usr/bin/env -S python3 -B
+"""The pictures come back after the browser's graphics restart, as after a driver's crash."""
+from support.chromium import POOL, difference, open_tab
+
+# These put the canvases on a GPU that's drawn in software, however often it crashes.
+ON_GPU = ("--use-gl=angle", "--use-angle=swiftshader", "--enable-unsafe-swiftshader",
+          "--ignore-gpu-blocklist", "--enable-gpu-rasterization",
+          "--disable-gpu-process-crash-limit")
+
+
+def reset_graphics(tab):
+    tab.run("""window.isRestored = false
+      addEventListener("contextrestored", () => isRestored = true, { capture: true })""")
+    tab.send("Browser.crashGpuProcess")
+    tab.until("""isRestored && [...document.querySelectorAll("canvas")]
+      .every(it => !it.getContext("2d").isContextLost())""")
+
+
+def pictures(tab):
+    # The picture is a frame behind the clock, and no time passes in these.
+    tab.run("runFrames(2, 0)")
+    return [[color for row in tab.look(box) for color in row] for box in tab.boxes("canvas")]
+
+
+def expect_same_after_reset(tab, screen):
+    words, before = tab.texts("main"), pictures(tab)
+    reset_graphics(tab)
+    assert tab.texts("main") == words, f"{screen}: the words or figures have changed"
+    for i, (old, new) in enumerate(zip(before, pictures(tab), strict=True)):
+        assert len(set(old)) > 50, f"{screen}: canvas {i} was blank to begin with"
+        changed = sum(a != b and difference(a, b) > 8 for a, b in zip(old, new)) / len(old)
+        assert changed < 0.002, f"{screen}: {changed:.0%} of canvas {i} has changed"
+
+
+def expect_her_under_the_mouse(tab, x, y):
+    tab.point_at(x, y)
+    tab.skip(4)
+    tab.wait(0.25)
+
+    # This looks for the yellow fruit on her head.
+    pool = tab.box(POOL)
+    fruit = pool._replace(x=x + 2, y=y - 26 * pool.width / 864, width=1, height=1)
+    assert difference(tab.look(fruit)[0][0], (255, 196, 31)) < 20, "she isn't under the mouse"
+
+
+with open_tab(*ON_GPU) as tab:
+    # This stills the snow and the steam.
+    tab.send("Emulation.setEmulatedMedia",
+             features=[{"name": "prefers-reduced-motion", "value": "reduce"}])
+    tab.visit("/?spring=1")
+    tab.click(".start")
+    tab.skip(2)
+    tab.press("p")
+    tab.wait(0.25)
+    expect_same_after_reset(tab, "paused")
+    tab.click(".start")
+    expect_her_under_the_mouse(tab, 585, 453)
+    expect_same_after_reset(tab, "in play")
+
+    # The mouse keeps off the pool, so that nobody steers.
+    tab.press("r")
+    tab.click(".start")
+    tab.point_at(0, 0)
+    tab.skip(89)
+    tab.wait(2)
+    expect_same_after_reset(tab, "the report")
+    assert tab.texts(".timeline li") == ["Kenta90.0 s", "Hana0.0 s", "Mame0.0 s"]
+
+    tab.resize(1280, 800, pixel_ratio=1.5)
+    tab.visit("/?mountain=2")
+    tab.click(".start")
+    tab.wait(0.5)
+    expect_same_after_reset(tab, "a mountain spring")
