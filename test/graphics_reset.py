@@ -8,10 +8,13 @@ ON_GPU = ("--use-gl=angle", "--use-angle=swiftshader", "--enable-unsafe-swiftsha
           "--disable-gpu-process-crash-limit")
 
 
-def reset_graphics(tab):
-    tab.run("""window.isRestored = false
+def reset_graphics(tab, meanwhile):
+    tab.run("""window.isLost = window.isRestored = false
+      addEventListener("contextlost", () => isLost = true, { capture: true })
       addEventListener("contextrestored", () => isRestored = true, { capture: true })""")
     tab.send("Browser.crashGpuProcess")
+    tab.until("isLost")
+    meanwhile()
     tab.until("""isRestored && [...document.querySelectorAll("canvas")]
       .every(it => !it.getContext("2d").isContextLost())""")
 
@@ -22,9 +25,9 @@ def pictures(tab):
     return [[color for row in tab.look(box) for color in row] for box in tab.boxes("canvas")]
 
 
-def expect_same_after_reset(tab, screen):
+def expect_same_after_reset(tab, screen, meanwhile=lambda: None):
     words, before = tab.texts("main"), pictures(tab)
-    reset_graphics(tab)
+    reset_graphics(tab, meanwhile)
     assert tab.texts("main") == words, f"{screen}: the words or figures have changed"
     for i, (old, new) in enumerate(zip(before, pictures(tab), strict=True)):
         assert len(set(old)) > 50, f"{screen}: canvas {i} was blank to begin with"
@@ -41,6 +44,18 @@ def expect_her_under_the_mouse(tab, x, y):
     pool = tab.box(POOL)
     fruit = pool._replace(x=x + 2, y=y - 26 * pool.width / 864, width=1, height=1)
     assert difference(tab.look(fruit)[0][0], (255, 196, 31)) < 20, "she isn't under the mouse"
+
+
+def press_twice(tab, letter):
+    for _ in range(2):
+        tab.press(letter)
+        tab.run("runFrames(1, 0)")
+
+
+def resize_and_back(tab):
+    for width in 900, 1280:
+        tab.resize(width, 800)
+        tab.run("runFrames(2, 0)")
 
 
 with open_tab(*ON_GPU) as tab:
@@ -71,3 +86,16 @@ with open_tab(*ON_GPU) as tab:
     tab.click(".start")
     tab.wait(0.5)
     expect_same_after_reset(tab, "a mountain spring")
+
+    # Every canvas of every other screen, and those that are set up while the graphics are away.
+    # A change of pixel ratio alters the letters, so this loads the page again.
+    tab.resize(1280, 800)
+    tab.visit("/?mountain=2")
+    expect_same_after_reset(tab, "the first screen")
+    expect_same_after_reset(tab, "a new scene", meanwhile=lambda: resize_and_back(tab))
+    tab.click(".start")
+    tab.point_at(0, 0)
+    expect_same_after_reset(tab, "new portraits", meanwhile=lambda: press_twice(tab, "p"))
+    tab.click(".spring")
+    tab.run("Promise.all(document.getAnimations().map(it => it.finished))")
+    expect_same_after_reset(tab, "behind the chooser")
