@@ -11,7 +11,7 @@ place on the keyboard, and only ever steer, so on Colemak starting over takes th
 
     stet run --watch    # serves it at http://127.0.0.1:8080
     stet prove          # proves the claims
-    stet test           # runs the tests, which need Chromium
+    stet test --scripts # runs the tests, which need Chromium, and Python for those in test/
     stet release        # writes the site to site/dist
 
 It's written in Stet, whose pages are experimental. This one has been tried only in Chromium.
@@ -72,6 +72,13 @@ steers, gets these times (`puzzles.tests`):
 
 A tongue lies across the straight route wherever the shore has room for one, which it hasn't in
 springs 2, 13 and 21. **Other numbers carry no such promise.**
+
+## Keeping the picture in view
+
+"Any window" means 320 by 256 or larger.
+
+- **After the browser resets its graphics,** every picture comes back by itself, on any screen, and
+  the round or the report is kept.
 
 ## Where the brief was open
 
@@ -203,6 +210,8 @@ A round is played in ticks, 30 to a second. A monkey within 28 units of a seat i
   anyone swims. No straight line to it from the seat leads her off.
 - The pool is in view when play begins, and the toolbar and the heat map's figures aren't hidden.
   Each is tried in several sizes of window.
+- Every canvas on each screen looks the same after Chromium's GPU process is crashed
+  (test/graphics_reset.py).
 
 Nothing checks how the chimes sound, or reads back the letters on the canvas. Those, and the snow,
 steam and ice, were only looked at.
@@ -215,6 +224,7 @@ steam and ice, were only looked at.
   boulders (`boulder`) and streams (`snowmelt`), and `bank` places the mouse's button for a soak.
 - site/src/paint/ draws it.
 - site/src/ has the state (`game`, `controls`, `sound`) and the views.
+- test/ has scripts that drive the built page in Chromium, for what a page test can't do to a browser.
 
 The page uses Stet's look, icons, dialog, tabs and shortcuts. It leaves out extra/data_table, since
 the troop and the timeline are short lists in a fixed order, with nothing to sort, filter or select.

@@ -32,7 +32,12 @@ pub view Portrait(character: Character) {
     width="96"
     height="96"
     aria-hidden="true"
-    on.mount={paint_portrait(element, character)}
+    on.mount={
+      paint_portrait(element, character)
+
+      // A browser that has lost its graphics gives the canvas back blank.
+      element.on_contextrestored(_ => paint_portrait(element, character))
+    }
   ></canvas>
 }
 

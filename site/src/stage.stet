@@ -13,6 +13,10 @@ import ./rules/grid
 import ./rules/pool { Kind }
 import ./soaking { BankButton }
 
+// How often the browser has restored the canvas after losing its graphics. That leaves it blank, as
+// it does every layer that the scene keeps.
+var restorations = 0
+
 pub view Stage() {
   <div class="stage {game.round.pool.kind.name}">
     <canvas
@@ -67,7 +71,7 @@ fn description() -> Text {
 }
 
 // The scene is set up afresh when any of these changes.
-data Setting { kind: Kind, spring: Int, scale: F64, is_over: Bool }
+data Setting { kind: Kind, spring: Int, scale: F64, is_over: Bool, restorations: Int }
 
 fn setting_of(canvas: HTMLCanvasElement) -> Setting {
   Setting {
@@ -75,11 +79,13 @@ fn setting_of(canvas: HTMLCanvasElement) -> Setting {
     spring: game.round.pool.number,
     scale: scale_of(canvas),
     is_over: game.phase == :over,
+    restorations: @restorations,
   }
 }
 
 fn animate(canvas: HTMLCanvasElement) {
   pen = canvas.get_context("2d") else return
+  canvas.on_contextrestored(_ => @restorations += 1)
   is_still = Window.matches_media("(prefers-reduced-motion: reduce)")
   var last_frame = 0.0
   loop {
