@@ -1,5 +1,5 @@
 // Steps and questions that the page tests share. Places are in the units of the picture.
-import test_tabs { BrowserTab, TestColor, css, open_blank_tab, wait }
+import test_tabs { BoundingBox, BrowserTab, TestColor, css, open_blank_tab, wait }
 import ./rules/grid
 import ./rules/pool { Pool }
 import ./rules/shore { middle }
@@ -11,6 +11,15 @@ pub fn canvas() -> Text { css(".stage > canvas") }
 pub fn open(address: Str) -> BrowserTab {
   tab = open_blank_tab()
   tab.resize(1280, 800)
+  tab.visit(address)
+  tab.set_frame_rate(5)
+  tab
+}
+
+pub fn open_on_touch_screen(width: Int, height: Int, address: Str) -> BrowserTab {
+  tab = open_blank_tab()
+  tab.add_touch_screen()
+  tab.resize(width, height)
   tab.visit(address)
   tab.set_frame_rate(5)
   tab
@@ -29,6 +38,24 @@ pub fn on_screen(tab: BrowserTab, place: Vector) -> Vector {
 pub fn point_at(tab: BrowserTab, place: Vector) {
   pixel = on_screen(tab, place)
   tab.point_at(canvas(), pixel.x, pixel.y)
+}
+
+pub fn tap_at(tab: BrowserTab, place: Vector) {
+  pixel = on_screen(tab, place)
+  tab.finger_down(canvas(), pixel.x, pixel.y)
+  tab.finger_up()
+}
+
+// The part of the window that shows everything within `reach` of a place.
+pub fn box_around(tab: BrowserTab, place: Vector, reach: F64) -> BoundingBox {
+  pool = tab.bounding_box(canvas())
+  scale = pool.width / grid.width
+  BoundingBox {
+    x: pool.x + (place.x - reach) * scale,
+    y: pool.y + (place.y - reach) * scale,
+    width: 2.0 * reach * scale,
+    height: 2.0 * reach * scale,
+  }
 }
 
 pub fn color_at(tab: BrowserTab, place: Vector) -> TestColor {

@@ -1,5 +1,6 @@
 import test_tabs { BrowserTab, becomes_true, css, role, wait }
 import ./browsing { canvas, gauge, open, point_at }
+import ./rules/bank
 import ./rules/grid
 import ./rules/pool { Pool }
 import ./rules/shore { middle }
@@ -230,11 +231,7 @@ test "in a small window too, the mouse can reach the button, and any other way l
 test "a finger's button is in view and off the pool, so that taps at the seat start no soak" {
   set_time_limit(5m)
   (width, height) = each((390, 800), (844, 390))
-  tab = test_tabs.open_blank_tab()
-  tab.add_touch_screen()
-  tab.resize(width, height)
-  tab.visit("/")
-  tab.set_frame_rate(5)
+  tab = browsing.open_on_touch_screen(width, height, "/")
   tab.tap("Start paddling")
   browsing.lure(tab, Pool(1))
 
@@ -252,6 +249,43 @@ test "a finger's button is in view and off the pool, so that taps at the seat st
   expect browsing.is_in_window(tab, css(".soak"), width, height) and button.height >= 44.0
   tab.tap(css(".soak"))
   expect reported_time(tab) != "0.0 s"
+}
+
+test "in a small touch window, taps at and around the best seat start no soak" {
+  set_time_limit(5m)
+  height = each(340, 372)
+  seat = Pool(3).seats[0]
+  tab = browsing.open_on_touch_screen(360, height, "/?spring=3")
+  tab.tap("Start paddling")
+  browsing.lure(tab, Pool(3))
+  browsing.tap_at(tab, seat)
+  expect becomes_true(5s, () => is_offered(tab))
+  wait(400ms)
+  expect browsing.shows_youngster_at(tab, seat)
+  expect not tab.bounding_box(css(".soak")).overlaps(browsing.box_around(tab, seat, 40.0))
+  for (x, y) in [(0.0, 0.0), (-35.0, 0.0), (35.0, 0.0), (0.0, -35.0), (0.0, 35.0)] {
+    browsing.tap_at(tab, seat + Vector { x, y })
+    wait(200ms)
+    expect is_offered(tab)
+  }
+
+  expect runs_at_usual_speed(tab) and browsing.is_in_window(tab, css(".soak"), 360, height)
+  tab.tap(css(".soak"))
+  expect not runs_at_usual_speed(tab)
+}
+
+test "a tap at the edge of the seat starts no soak while the mouse's button is beside it" {
+  set_time_limit(5m)
+  seat = Pool(1).seats[0]
+  tab = browsing.open_on_touch_screen(320, 256, "/")
+  take_best_seat(tab, Pool(1))
+
+  // The browser gives a tap that nearly hits a button to that button.
+  edge = seat + (bank.button_place(Pool(1), seat) - seat).with_length(37.0)
+  (stage, tap) = (tab.bounding_box(css(".stage")), browsing.box_around(tab, edge, 0.0))
+  tab.finger_down(css(".stage"), tap.x - stage.x, tap.y - stage.y)
+  tab.finger_up()
+  expect runs_at_usual_speed(tab) and is_offered(tab)
 }
 
 data Silence {}
