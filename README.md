@@ -33,8 +33,9 @@ nothing.
   which the pointer keeps her seated. While it's offered, a mouse that's on it, or in the gap
   between it and the seat, doesn't lead her. Everywhere else the mouse leads her as ever. If the
   button is near the top, the hint moves to the bottom.
-- **For a finger,** the button is below or beside the pool, so that no tap at the seat can land on
-  it. In a very small window it covers a corner of the picture.
+- **For a finger,** the button is below or beside the pool, and in view without scrolling. In a very
+  small window it covers a corner of the picture, on the side that the best seat isn't on.
+- **A tap that keeps her in the best seat never starts a soak,** whichever button is on show.
 
 ## Two kinds of spring
 
@@ -207,7 +208,8 @@ A round is played in ticks, 30 to a second. A monkey within 28 units of a seat i
   the heat map, where her glides have to be solid and her splashes dotted.
 - A soak: when it's offered, its pace, its report and record, its silence, and giving it up. In all
   9,999 springs of each kind, the mouse's button is in the picture, with its middle beyond where
-  anyone swims. No straight line to it from the seat leads her off.
+  anyone swims. No straight line to it from the seat leads her off. A finger's button is in view and
+  well clear of the seat in 20 sizes of window, with the seat in six places (`overlays.tests`).
 - The pool is in view when play begins, and the toolbar and the heat map's figures aren't hidden.
   Each is tried in several sizes of window.
 - Every canvas on each screen looks the same after Chromium's GPU process is crashed

@@ -5,6 +5,7 @@ import ./controls
 import ./game
 import ./rules/bank { button_radius }
 import ./rules/grid
+import ./rules/swimming { staying_distance }
 
 pub live is_on_bank = game.can_soak and not controls.is_touching
 
@@ -17,17 +18,27 @@ pub fn is_reaching_for_button(event: PointerEvent) -> Bool {
     and bank.is_on_way(controls.place_of(event), @best_seat, @button_place)
 }
 
+fn is_at_seat(event: PointerEvent) -> Bool {
+  controls.place_of(event).distance_to(@best_seat) <= staying_distance
+}
+
 // Whether the button is where the hint usually goes.
 pub fn is_near_top() -> Bool { @is_on_bank and @button_place.y < 150.0 }
 
 pub view BankButton() {
-  <div class="over-pool">
+  // A browser gives a button the taps that nearly hit it, even one that was meant for the seat.
+  var was_pressed_at_seat = false
+
+  <div class="over-pool" on.pointerdown={@was_pressed_at_seat = is_at_seat(event)}>
     <button
       class="primary soak"
       style.left="{100.0 * @button_place.x / grid.width}%"
       style.top="{100.0 * @button_place.y / grid.height}%"
       style.width="{200.0 * button_radius / grid.width}%"
-      on.click={game.soak()}
+      on.click={
+        is_by_key = event.click_count == 0
+        if is_by_key or not @was_pressed_at_seat { game.soak() }
+      }
     >
       "Soak to the end"
     </button>
@@ -35,7 +46,7 @@ pub view BankButton() {
 }
 
 pub view FingerButton() {
-  <button class="primary soak" on.click={game.soak()}>
+  <button class="primary soak" class.left={@best_seat.x > grid.width / 2.0} on.click={game.soak()}>
     <Icon name={icons.fast_forward}/>"Soak to the end"
   </button>
 }
