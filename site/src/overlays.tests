@@ -2,6 +2,8 @@
 import test_tabs { BoundingBox, BrowserTab, becomes_true, css, wait }
 import ./browsing { box_around, canvas, is_in_window }
 import ./rules/pool { Pool }
+import ./rules/shore { middle }
+import ./rules/vector { Vector }
 
 with test_tabs
 
@@ -60,4 +62,33 @@ test "a finger's button is in view, and a fingertip away from the best seat howe
       tab.scroll_by(css(".soak"), 0.0, -50.0)
     }
   }
+}
+
+// The gold ring is 44 units wide each way, and no elder's head reaches further.
+fn is_hint_clear_of(tab: BrowserTab, seat: Vector) -> Bool {
+  not tab.bounding_box(css(".hint")).overlaps(box_around(tab, seat, 44.0))
+}
+
+test "at 640 by 360 the hint can be read, and is off the best seat and its sitter" {
+  set_time_limit(5m)
+  (address, spring) = each(
+    ("/?spring=2", Pool(2)),
+    ("/?spring=12", Pool(12)),
+    ("/?spring=14", Pool(14)),
+    ("/?mountain=14", Pool(14, kind: :mountain)),
+  )
+  tab = browsing.open_on_touch_screen(640, 360, address)
+  tab.tap("Start paddling")
+  expect tab.is_visible("Swim over the great vent to fill her wake with heat.")
+  expect is_in_window(tab, css(".hint"), 640, 360) and is_hint_clear_of(tab, spring.seats[0])
+  lure_to_longest_hint(tab, spring)
+  expect is_in_window(tab, css(".hint"), 640, 360) and is_hint_clear_of(tab, spring.seats[0])
+}
+
+fn lure_to_longest_hint(tab: BrowserTab, spring: Pool) {
+  (vent, seat) = (spring.vents[0].place, spring.seats[0])
+  browsing.point_at(tab, vent)
+  wait(4s)
+  browsing.glide(tab, vent, seat + (middle - seat).with_length(60.0))
+  expect becomes_true(5s, () => tab.has_text(css(".hint"), "is in the water. Lead the way"))
 }
