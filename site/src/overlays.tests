@@ -1,6 +1,7 @@
 // What lies over the picture in play, in any window and wherever the best seat is.
 import test_tabs { BoundingBox, BrowserTab, becomes_true, css, wait }
 import ./browsing { box_around, canvas, is_in_window }
+import ./rules/bank
 import ./rules/pool { Pool }
 import ./rules/shore { middle }
 import ./rules/vector { Vector }
@@ -12,6 +13,11 @@ const windows: List<(Int, Int)> = [
   (320, 256), (320, 480), (320, 568), (360, 340), (360, 372), (360, 500), (390, 664), (400, 320),
   (568, 320), (639, 256), (639, 480), (640, 256), (640, 360), (640, 480), (640, 481), (640, 512),
   (640, 513), (720, 620), (844, 390), (1280, 800),
+]
+
+// In these, the hint is below the pool, where there's no room for all of it.
+const cramped_windows: List<(Int, Int)> = [
+  (320, 256), (360, 340), (360, 372), (360, 500), (400, 320), (568, 320), (639, 256), (639, 480),
 ]
 
 // Their best seats go round the shore, and those of 14 and 19 are the nearest to its middle line.
@@ -43,25 +49,37 @@ fn widened(box: BoundingBox, by: F64) -> BoundingBox {
   }
 }
 
-test "a finger's button is in view, and a fingertip away from the best seat however it's scrolled" {
+test "each button is in view and off the hint, and a finger's is well away from the best seat" {
   set_time_limit(10m)
   number = each(springs)
   seat = Pool(number).seats[0]
   tab = with_her_seated(number)
+  for (width, height) in windows {
+    carry_on_in(tab, width, height)
+    expect is_in_window(tab, css(".over-pool .soak"), width, height)
+    expect not tab.bounding_box(css(".soak")).overlaps(tab.bounding_box(css(".hint")))
+  }
+
   browsing.tap_at(tab, seat)
   for (width, height) in windows {
     carry_on_in(tab, width, height)
-    button = tab.bounding_box(css(".soak"))
-    expect is_in_window(tab, css(".soak"), width, height) and button.height >= 44.0
-
-    // A browser gives a button the taps that nearly hit it. She's 20 units across each way, and
-    // within 28 of the seat.
+    expect is_in_window(tab, css(".soak"), width, height)
+    expect tab.bounding_box(css(".soak")).height >= 44.0
+    expect is_hint_clear_of(tab, seat) and is_hint_in_view(tab, width, height)
     for _ in 0..4 {
-      fingertip = widened(tab.bounding_box(css(".soak")), 20.0)
-      expect not fingertip.overlaps(box_around(tab, seat, 48.0))
+      button = tab.bounding_box(css(".soak"))
+      expect not button.overlaps(tab.bounding_box(css(".hint")))
+
+      // A browser gives a button the taps that nearly hit it. She's 20 units across each way, and
+      // within 28 of the seat.
+      expect not widened(button, 20.0).overlaps(box_around(tab, seat, 48.0))
       tab.scroll_by(css(".soak"), 0.0, -50.0)
     }
   }
+}
+
+fn is_hint_in_view(tab: BrowserTab, width: Int, height: Int) -> Bool {
+  cramped_windows.has((width, height)) or is_in_window(tab, css(".hint"), width, height)
 }
 
 // The gold ring is 44 units wide each way, and no elder's head reaches further.
@@ -91,4 +109,27 @@ fn lure_to_longest_hint(tab: BrowserTab, spring: Pool) {
   wait(4s)
   browsing.glide(tab, vent, seat + (middle - seat).with_length(60.0))
   expect becomes_true(5s, () => tab.has_text(css(".hint"), "is in the water. Lead the way"))
+}
+
+// Of all the springs, the mouse's button comes nearest to the top in valley 2844, and nearest to
+// the bottom in valley 2502, while the seat is in the other half.
+test "in any window, the longest hint is in view, and off the best seat and the place for its button" {
+  set_time_limit(10m)
+  (address, spring) = each(
+    ("/?mountain=14", Pool(14, kind: :mountain)),
+    ("/?mountain=6", Pool(6, kind: :mountain)),
+    ("/?mountain=23", Pool(23, kind: :mountain)),
+    ("/?spring=19", Pool(19)),
+    ("/?spring=2844", Pool(2844)),
+    ("/?spring=2502", Pool(2502)),
+  )
+  tab = browsing.open_on_touch_screen(1280, 800, address)
+  tab.tap("Start paddling")
+  lure_to_longest_hint(tab, spring)
+  button = bank.button_place(spring, spring.seats[0])
+  for (width, height) in windows {
+    carry_on_in(tab, width, height)
+    expect is_hint_clear_of(tab, spring.seats[0]) and is_hint_in_view(tab, width, height)
+    expect not tab.bounding_box(css(".hint")).overlaps(box_around(tab, button, bank.button_radius))
+  }
 }
