@@ -31,8 +31,7 @@ nothing.
   paused, and carries on as a soak. Starting over or choosing another spring saves nothing.
 - **For a mouse,** the button is on the bank beside the best seat, just beyond the 39.2 units within
   which the pointer keeps her seated. While it's offered, a mouse that's on it, or in the gap
-  between it and the seat, doesn't lead her. Everywhere else the mouse leads her as ever. If the
-  button is near the top, the hint moves to the bottom.
+  between it and the seat, doesn't lead her. Everywhere else the mouse leads her as ever.
 - **For a finger,** the button is below or beside the pool, and in view without scrolling. In a very
   small window it covers a corner of the picture, on the side that the best seat isn't on.
 - **A tap that keeps her in the best seat never starts a soak,** whichever button is on show.
@@ -80,6 +79,9 @@ springs 2, 13 and 21. **Other numbers carry no such promise.**
 
 - **After the browser resets its graphics,** every picture comes back by itself, on any screen, and
   the round or the report is kept.
+- **The hint is clear of the best seat, its sitter and the soak button,** in any window and spring.
+  In a wide window it lies over the top of the picture, or over the bottom if the best seat is in
+  the top half. Otherwise it's below the picture, with a finger's button beside it.
 
 ## Where the brief was open
 
@@ -212,6 +214,7 @@ A round is played in ticks, 30 to a second. A monkey within 28 units of a seat i
   well clear of the seat in 20 sizes of window, with the seat in six places (`overlays.tests`).
 - The pool is in view when play begins, and the toolbar and the heat map's figures aren't hidden.
   Each is tried in several sizes of window.
+- The longest hint is off the best seat, and no hint touches a soak button, in those 20 windows.
 - Every canvas on each screen looks the same after Chromium's GPU process is crashed
   (test/graphics_reset.py).
 

@@ -23,7 +23,6 @@ body {
    make it tiny, it leaves room for the gauges and the start button. */
 main {
   --pool-height: max(100dvh - 250px, min(100dvh - 16px, 300px));
-  --soak-width: 104px;
   display: grid;
   gap: 12px;
   max-width: 720px;
@@ -51,7 +50,7 @@ main {
   main .mountain .start.high { inset: 4px auto auto 14px; }
   main > .report { grid-row: 2 / 4; }
   /* It shares the troop's row, and keeps to the foot of the window. */
-  main > .soak { --soak-width: 100%; grid-area: 3 / 2; align-self: end; }
+  main > .soak { grid-area: 3 / 2; width: 100%; }
   main > .soak + .panel { grid-area: 3 / 2; }
   main .hint.low { top: auto; bottom: 10px; }
 
@@ -145,22 +144,18 @@ main > header { display: flex; flex-wrap: wrap; gap: 8px; align-items: center; j
   pointer-events: auto;
 }
 
-/* A finger's button slides up over the picture to stay in the window. It's narrow enough to keep to
-   the side that the best seat isn't on, with room to spare for a fingertip. */
-main > .soak {
-  position: sticky;
-  bottom: 8px;
-  z-index: 1;
-  justify-self: right;
-  width: var(--soak-width);
-  min-height: 46px;
-  padding: 0 10px;
-  border-radius: 23px;
-  line-height: 1.1;
-  white-space: normal;
-}
+main > .soak { position: sticky; bottom: 8px; z-index: 1; align-self: end; min-height: 46px; border-radius: 23px; }
 
-main > .soak.left { justify-self: left; }
+/* In one column, a finger's button is beside the hint, and slides up over the picture to stay in
+   the window. It's narrow enough to keep to the side that the best seat isn't on, with room to
+   spare for a fingertip. */
+@media not all and (min-aspect-ratio: 5/4) and (min-width: 640px) {
+  main > .soak, .stage:has(+ .soak) { grid-area: 3 / 1; }
+  main > .soak { justify-self: right; width: 104px; padding: 0 10px; line-height: 1.1; white-space: normal; }
+  main > .soak.left { justify-self: left; }
+  .stage:has(+ .soak) .hint { margin: 0 108px 0 0; }
+  .stage:has(+ .soak.left) .hint { margin: 0 0 0 108px; }
+}
 
 .gauges { display: grid; grid-template-columns: 1fr 1fr; gap: 8px; margin: 0; }
 .gauges > div { padding: 9px 14px; border-radius: var(--radius); background: var(--panel); }

@@ -23,6 +23,7 @@ pub var phase = Phase.ready
 // Warming a spring up takes a moment, so the round is kept as it begins, for another try.
 pub var untouched = round_in_address()
 pub var round = @untouched
+pub live best_seat = @untouched.pool.seats[@untouched.best_seat]
 
 // Each kind has a slot of its own. The valley's is the one from before there were two kinds.
 live valley_records = storage.slot("records", Records())

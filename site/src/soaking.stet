@@ -9,21 +9,17 @@ import ./rules/swimming { staying_distance }
 
 pub live is_on_bank = game.can_soak and not controls.is_touching
 
-live best_seat = game.untouched.pool.seats[game.untouched.best_seat]
-live button_place = bank.button_place(game.untouched.pool, @best_seat)
+live button_place = bank.button_place(game.untouched.pool, game.best_seat)
 
 pub fn is_reaching_for_button(event: PointerEvent) -> Bool {
   @is_on_bank
     and not event.touch
-    and bank.is_on_way(controls.place_of(event), @best_seat, @button_place)
+    and bank.is_on_way(controls.place_of(event), game.best_seat, @button_place)
 }
 
 fn is_at_seat(event: PointerEvent) -> Bool {
-  controls.place_of(event).distance_to(@best_seat) <= staying_distance
+  controls.place_of(event).distance_to(game.best_seat) <= staying_distance
 }
-
-// Whether the button is where the hint usually goes.
-pub fn is_near_top() -> Bool { @is_on_bank and @button_place.y < 150.0 }
 
 pub view BankButton() {
   // A browser gives a button the taps that nearly hit it, even one that was meant for the seat.
@@ -46,7 +42,11 @@ pub view BankButton() {
 }
 
 pub view FingerButton() {
-  <button class="primary soak" class.left={@best_seat.x > grid.width / 2.0} on.click={game.soak()}>
+  <button
+    class="primary soak"
+    class.left={game.best_seat.x > grid.width / 2.0}
+    on.click={game.soak()}
+  >
     <Icon name={icons.fast_forward}/>"Soak to the end"
   </button>
 }

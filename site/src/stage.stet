@@ -30,7 +30,7 @@ pub view Stage() {
       on.pointercancel={controls.let_go()}
     ></canvas>
     if game.phase == :playing {
-      <p class="hint" class.low={soaking.is_near_top()} role="status">{hint().words()}</p>
+      <p class="hint" class.low={is_hint_low()} role="status">{hint().words()}</p>
     }
     if soaking.is_on_bank { <BankButton/> }
     if game.phase == :over { <Legend/> }
@@ -60,6 +60,9 @@ task show_pool {
 fn hint() -> Hint {
   if game.is_soaking { coach.soaking_hint(game.round) } else { coach.hint(game.round) }
 }
+
+// Over the picture, the hint keeps to the half that the best seat and its button aren't in.
+fn is_hint_low() -> Bool { game.best_seat.y < grid.height / 2.0 }
 
 // The button keeps to the half of the pool that the signs aren't in.
 fn has_signs_below() -> Bool { game.round.pool.vents[0].place.y > shore.middle.y }
