@@ -52,6 +52,53 @@ def has_ramp(tab, selector):
     return all(difference(row[int(part * len(row))], color) < 20 for part, color in RAMP.items())
 
 
+# Finds what the screen has to show: each run of words, and each element with none, which is a mark
+# of some kind. A disabled button is meant to be faint.
+FIND_PARTS = """(() => {
+  const screen = document.querySelector("dialog") ?? document.querySelector("main")
+  const describe = (element, box) => [element.outerHTML.slice(0, 80), box.x, box.y, box.width, box.height]
+  const isInView = ([, , y, width, height]) => width > 1 && height > 1 && y + height < innerHeight
+  const elements = [...screen.querySelectorAll("*")].filter(it => !it.closest(":disabled, .glyph"))
+  const marks = elements.filter(it => !it.textContent)
+  for (const it of marks) it.dataset.mark = it.parentElement.textContent ? "outer" : "inner"
+  const words = elements.flatMap(it => [...it.childNodes])
+    .filter(it => it instanceof Text && it.data.trim()).map(it => {
+      const range = new Range()
+      range.selectNode(it)
+      return describe(it.parentElement, range.getBoundingClientRect())
+    })
+  const boxes = kind => marks.filter(it => it.dataset.mark == kind)
+    .map(it => describe(it, it.getBoundingClientRect())).filter(isInView)
+  return { words: words.filter(isInView), outer: boxes("outer"), inner: boxes("inner") }
+})()"""
+
+
+def crop(rows, x, y, width, height):
+    return [color for row in rows[max(int(y) - 1, 0):int(y + height) + 2]
+            for color in row[max(int(x) - 1, 0):int(x + width) + 2]]
+
+
+def expect_all_to_show(tab, theme):
+    """All words stand out from what's behind them, and hiding any mark makes a plain difference."""
+    window = Box(0, 0, *tab.run("[innerWidth, innerHeight]"))
+    parts, shown, faint = tab.run(FIND_PARTS), tab.look(window), []
+    assert parts["words"] and parts["outer"]
+    for name, *box in parts["words"]:
+        colors = sorted(set(crop(shown, *box)), key=lightness)
+        faint += [name] if contrast(colors[0], colors[-1]) < 4.5 else []
+
+    for kind in "outer", "inner":
+        marks = f"document.querySelectorAll('[data-mark={kind}]')"
+        tab.run(f"{marks}.forEach(it => it.style.opacity = 0)")
+        hidden = tab.look(window)
+        tab.run(f"{marks}.forEach(it => it.style.opacity = '')")
+        for name, *box in parts[kind]:
+            changes = set(zip(crop(shown, *box), crop(hidden, *box)))
+            faint += [] if any(contrast(*change) >= 3 for change in changes) else [name]
+
+    assert not faint, f"in a {theme} theme, these are too faint:\n" + "\n".join(faint)
+
+
 def lead_to(tab, x, y):
     pool = tab.box(POOL)
     tab.point_at(pool.x + x * pool.width / 864, pool.y + y * pool.width / 864)
@@ -76,16 +123,21 @@ def earn_two_yuzu(tab):
 
 with open_tab() as tab:
     tab.visit("/?mountain=2")
+    for theme in themes(tab):
+        expect_all_to_show(tab, theme)
+
     tab.click(".start")
     tab.wait(0.5)
     lead_to(tab, 455, 125)
     tab.skip(4)
     for theme in themes(tab):
+        expect_all_to_show(tab, theme)
         assert has_ramp(tab, ".thermometer"), theme
         assert stands_out(tab, tab.box(".thermometer span")), theme
 
     earn_two_yuzu(tab)
     for theme in themes(tab):
+        expect_all_to_show(tab, theme)
         assert yuzu_in(tab, ".report") == [True, True, False], theme
         assert has_ramp(tab, ".legend .ramp"), theme
         assert stands_out(tab, tab.box(".boulder-key")), theme
@@ -97,6 +149,7 @@ with open_tab() as tab:
     first, second = ".tiles > :nth-child(1)", ".tiles > :nth-child(2)"
     assert tab.texts(f"{first} :is(b, small)") == ["Valley 1", "2 elders, 15.7 s"]
     for theme in themes(tab):
+        expect_all_to_show(tab, theme)
         assert all(stands_out(tab, box) for box in tab.boxes(f"{first} :is(b, small)")), theme
         assert yuzu_in(tab, first) == [True, False, False], theme
         assert yuzu_in(tab, second) == [True, True, True], theme
