@@ -82,6 +82,8 @@ springs 2, 13 and 21. **Other numbers carry no such promise.**
 - **The hint is clear of the best seat, its sitter and the soak button,** in any window and spring.
   In a wide window it lies over the top of the picture, or over the bottom if the best seat is in
   the top half. Otherwise it's below the picture, with a finger's button beside it.
+- **In a light or dark contrast theme,** the yuzu, the thermometer and the keys to the map keep their
+  own colors, with an edge in the theme's. The current spring's tile has the theme's highlight.
 
 ## Where the brief was open
 
@@ -217,6 +219,8 @@ A round is played in ticks, 30 to a second. A monkey within 28 units of a seat i
 - The longest hint is off the best seat, and no hint touches a soak button, in those 20 windows.
 - Every canvas on each screen looks the same after Chromium's GPU process is crashed
   (test/graphics_reset.py).
+- With Chromium's light and dark forced colors, every word and mark stands out on the first screen,
+  in play, on the report and in the chooser (test/forced_colors.py).
 
 Nothing checks how the chimes sound, or reads back the letters on the canvas. Those, and the snow,
 steam and ice, were only looked at.

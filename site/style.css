@@ -267,3 +267,18 @@ main > .soak { position: sticky; bottom: 8px; z-index: 1; align-self: end; min-h
   .thermometer { height: 5px; }
   .thermometer span { height: 11px; }
 }
+
+/* A contrast theme drops backgrounds and shadows. Marks that are made of those keep their own
+   colors, and get an edge in the theme's. */
+@media (forced-colors: active) {
+  .yuzu i, .yuzu .earned, .thermometer, .legend .ramp, .boulder-key, .snowmelt-key {
+    forced-color-adjust: none;
+    box-shadow: 0 0 0 1px var(--edge, CanvasText);
+  }
+
+  .timeline svg, .timeline .youngster svg { outline: 1px solid CanvasText; fill: CanvasText; }
+
+  /* The look gives this tile the theme's highlight, and leaves its colors unforced. */
+  .tiles button[aria-current="true"] { --edge: HighlightText; background: Highlight; box-shadow: none; }
+  .tiles [aria-current="true"] small { color: inherit; }
+}
