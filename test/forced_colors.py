@@ -15,7 +15,7 @@ def themes(tab):
         tab.send("Emulation.setEmulatedMedia", features=[
             {"name": "forced-colors", "value": "active"},
             {"name": "prefers-color-scheme", "value": theme}])
-        tab.run("Promise.all(document.getAnimations().map(it => it.finished))")
+        tab.run("Promise.allSettled(document.getAnimations().map(it => it.finished))")
         yield theme
 
 

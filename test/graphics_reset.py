@@ -97,5 +97,5 @@ with open_tab(*ON_GPU) as tab:
     tab.point_at(0, 0)
     expect_same_after_reset(tab, "new portraits", meanwhile=lambda: press_twice(tab, "p"))
     tab.click(".spring")
-    tab.run("Promise.all(document.getAnimations().map(it => it.finished))")
+    tab.run("Promise.allSettled(document.getAnimations().map(it => it.finished))")
     expect_same_after_reset(tab, "behind the chooser")
