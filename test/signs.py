@@ -1,0 +1,57 @@
+#!/usr/bin/env -S python3 -B
+"""The signs on the first screen, as they're drawn in the browser's own letters."""
+import math
+
+from support.chromium import Box, open_tab
+
+# Notes each tag that's drawn, and the last dot before it, which for a sign is the end of its line.
+WATCH_PEN = """{
+  const pen = CanvasRenderingContext2D.prototype, { roundRect, ellipse, fillText } = pen
+  let box, dot
+  window.tags = {}
+  pen.roundRect = function (...all) { box = all.slice(0, 4); roundRect.apply(this, all) }
+  pen.ellipse = function (...all) { dot = all.slice(0, 2); ellipse.apply(this, all) }
+  pen.fillText = function (...all) { tags[all[0]] = [box, dot]; fillText.apply(this, all) }
+}"""
+
+GREAT_VENTS = {"/?mountain=215": (102, 289), "/?spring=77": (117, 406), "/?spring=298": (710, 242)}
+
+
+def gap(one, other):
+    return math.hypot(max(one.x - other.x - other.width, other.x - one.x - one.width, 0),
+                      max(one.y - other.y - other.height, other.y - one.y - one.height, 0))
+
+
+def line_of(box, tip):
+    (x, y), (across, down) = tip, (box.x + box.width / 2 - tip[0], box.y + box.height / 2 - tip[1])
+    return [Box(x + across * step / 100, y + down * step / 100, 0, 0) for step in range(101)]
+
+
+def read_tags(tab):
+    """The signs, each with its tip, and the name tags, in the units of the picture."""
+    tab.run("tags = {}")
+    tab.wait(0.5)
+    tags = {words: (Box(*box), dot) for words, (box, dot) in tab.run("tags").items()}
+    signs = {words: tags.pop(words) for words in ("Great vent", "Best seat", "You")}
+    return signs, {words: box for words, (box, _) in tags.items()}
+
+
+def expect_apart(where, signs, others):
+    for words, (box, tip) in signs.items():
+        rest = others | {name: it for name, (it, _) in signs.items() if name != words}
+        for name, other in rest.items():
+            assert all(gap(part, other) > 3 for part in [box] + line_of(box, tip)), \
+                f"{where}: {words} or its line touches {name}"
+
+
+with open_tab() as tab:
+    tab.send("Page.addScriptToEvaluateOnNewDocument", source=WATCH_PEN)
+    tab.send("Emulation.setScrollbarsHidden", hidden=True)
+    tab.resize(390, 800)
+    for address, vent in GREAT_VENTS.items():
+        tab.visit(address)
+        signs, names = read_tags(tab)
+        expect_apart(address, signs, names)
+        assert math.dist(signs["Great vent"][1], vent) < 18, f"{address}: the sign points elsewhere"
+        assert all(gap(Box(*vent, 0, 0), name) > 15 for name in names.values()), \
+            f"{address}: a name tag hides the great vent"
