@@ -2,7 +2,7 @@
 """The signs on the first screen, as they're drawn in the browser's own letters."""
 import math
 
-from support.chromium import Box, open_tab
+from support.chromium import POOL, Box, open_tab
 
 # Notes each tag that's drawn, and the last dot before it, which for a sign is the end of its line.
 WATCH_PEN = """{
@@ -44,6 +44,12 @@ def expect_apart(where, signs, others):
                 f"{where}: {words} or its line touches {name}"
 
 
+def start_button(tab):
+    pool, button = tab.box(POOL), tab.box(".start")
+    parts = (button.x - pool.x, button.y - pool.y, button.width, button.height)
+    return Box(*(part * 864 / pool.width for part in parts))
+
+
 with open_tab() as tab:
     tab.send("Page.addScriptToEvaluateOnNewDocument", source=WATCH_PEN)
     tab.send("Emulation.setScrollbarsHidden", hidden=True)
@@ -55,3 +61,13 @@ with open_tab() as tab:
         assert math.dist(signs["Great vent"][1], vent) < 18, f"{address}: the sign points elsewhere"
         assert all(gap(Box(*vent, 0, 0), name) > 15 for name in names.values()), \
             f"{address}: a name tag hides the great vent"
+
+    # In a wide window, the start button lies over the picture.
+    for kind in "spring", "mountain":
+        for number in 1, 2, 3, 6, 9, 20, 23, 25, 77, 215:
+            tab.visit(f"/?{kind}={number}")
+            for window in (320, 256), (640, 256), (640, 360), (844, 390), (1280, 800):
+                tab.resize(*window)
+                signs, names = read_tags(tab)
+                expect_apart(f"{kind} {number} at {window}", signs,
+                             names | {"the start button": start_button(tab)})

@@ -47,34 +47,41 @@ pub fn paint_name(pen: Pen, monkey: Monkey, place: Vector, size: F64) {
   claim before paint_tag(_, _, words, _, _) { words == "{monkey.rank} {monkey.character.title}" }
 
   if monkey.character == cast.youngster { return }
-  paint_tag(pen, place + name_offset(monkey, size), name_of(monkey), size)
+  name = name_of(monkey)
+  paint_tag(pen, name_area(monkey, place, width_of(pen, name, size), size).center, name, size)
 }
 
 fn name_of(monkey: Monkey) -> Text { "{monkey.rank} {monkey.character.title}" }
 
-fn name_offset(monkey: Monkey, size: F64) -> Vector {
-  Vector { y: monkey.character.size + size * 0.7 }
+fn name_area(monkey: Monkey, place: Vector, width: F64, size: F64) -> Area {
+  tag_area(place + Vector { y: monkey.character.size + size * 0.7 }, width, size)
 }
 
 // The three things that a new player has to find.
 pub data Signs { seat: Sign, vent: Sign, youngster: Sign }
 
-// Lays out the signs for a round as it begins. `width` measures words in letters of a given size.
-pub fn signs_for(round: Round, name_size: F64, width: fn(Str, F64) -> F64) -> Signs {
+// Where things are as a round begins. The youngster is the first of the monkeys.
+pub data Opening { best_seat: Vector, great_vent: Vector, monkeys: List<Monkey> }
+
+pub fn Opening.new(round: Round) -> Opening {
+  Opening {
+    best_seat: round.pool.seats[round.best_seat],
+    great_vent: round.pool.vents[0].place,
+    monkeys: round.troop.monkeys,
+  }
+}
+
+// Lays out the signs. `width` measures words in letters of a given size.
+pub fn signs_for(opening: Opening, name_size: F64, width: fn(Str, F64) -> F64) -> Signs {
   size = name_size * sign_scale
-  (seat, vent) = (round.pool.seats[round.best_seat], round.pool.vents[0].place)
-  you = tag_area(round.youngster().position + Vector { y: 26.0 + size }, width("You", size), size)
-  var tags = round.troop.monkeys[1..].map(elder => {
-    tag_area(
-      elder.position + name_offset(elder, name_size),
-      width(name_of(elder), name_size),
-      name_size,
-    )
+  (seat, vent, monkeys) = (opening.best_seat, opening.great_vent, opening.monkeys)
+  you = tag_area(monkeys[0].position + Vector { y: 26.0 + size }, width("You", size), size)
+  var tags = monkeys[1..].map(elder => {
+    name_area(elder, elder.position, width(name_of(elder), name_size), name_size)
   })
 
   tags.push(you)
-  sights =
-    round.troop.monkeys.map(it => square(it.position, it.character.size)) + [square(vent, 16.0)]
+  sights = monkeys.map(it => square(it.position, it.character.size)) + [square(vent, 16.0)]
 
   // Tags are wider than they're tall, so they need more room when they're side by side.
   along = (seat - vent).with_length(size)

@@ -1,6 +1,6 @@
 import test_tabs { BrowserTab, css, wait }
 import ../browsing { color_at }
-import ../rules/pool { Kind }
+import ../rules/pool { Kind, Pool, last_spring }
 
 fn is_within(area: Area, place: Vector, slack: F64) -> Bool {
   offset = place - area.center
@@ -28,7 +28,7 @@ test "in letters of any size and breadth, no sign or its line covers a name tag 
   round = Round(each(1..=40), kind: each(Kind.all))
   for size in [12.0, 15.0, 18.0, 22.0] {
     for breadth in [0.48, 0.56, 0.64] {
-      signs = signs_for(round, size, (words, height) => breadth * height * F64(words.size))
+      signs = signs_for(Opening(round), size, (words, height) => breadth * height * F64(words.size))
       for sign in [signs.seat, signs.vent, signs.youngster] {
         line = List.filled_by(51, i => sign.tip + (sign.tag.center - sign.tip) * (F64(i) / 50.0))
         for name in name_tags(round, size, breadth) {
@@ -39,6 +39,115 @@ test "in letters of any size and breadth, no sign or its line covers a name tag 
       }
 
       expect not lattice(signs.seat.tag, 10).any(place => is_within(signs.vent.tag, place, 0.0))
+    }
+  }
+}
+
+fn gap_to(area: Area, place: Vector) -> F64 {
+  offset = place - area.center
+  Vector {
+    x: max(offset.x.abs() - area.half.x, 0.0),
+    y: max(offset.y.abs() - area.half.y, 0.0),
+  }.length()
+}
+
+fn gap_between(one: Area, other: Area) -> F64 {
+  gap_to(Area { ..one, half: one.half + other.half }, other.center)
+}
+
+// Places along a sign's line, from its tip to the edge of its tag.
+fn line_of(sign: Sign) -> List<Vector> {
+  way = sign.tag.center - sign.tip
+  List
+    .filled_by((way.length() / 4.0).to_int_clamped(), i => sign.tip + way.with_length(4.0 * F64(i)))
+    .filter(place => gap_to(sign.tag, place) > 0.0)
+}
+
+// All that's painted of an elder is within this distance of her middle.
+fn outline_of(monkey: Monkey) -> F64 { 1.2 * monkey.character.size }
+
+// What a player would find wrong with a first screen, if anything.
+fn flaw_in(opening: Opening, size: F64, breadth: F64) -> Str? {
+  signs = signs_for(opening, size, (words, height) => breadth * height * F64(words.size))
+  elders = opening.monkeys[1..]
+  names = elders.map(elder => {
+    name_area(elder, elder.position, breadth * size * F64(name_of(elder).size), size)
+  })
+
+  for i, name in names {
+    (elder, chin) = (elders[i].position, Vector { y: 0.35 * elders[i].character.size })
+    if gap_to(name, opening.great_vent) < 16.0 { return "a name hides the great vent" }
+    if gap_to(name, elder) > outline_of(elders[i]) { return "a name is away from its elder" }
+    if name.center.y - name.half.y < (elder + chin).y { return "a name hides a face" }
+    if names[..i].any(other => gap_between(name, other) == 0.0) { return "two names touch" }
+  }
+
+  all = [signs.vent, signs.seat, signs.youngster]
+  for sign in all {
+    (first, last) = (sign.tag.center - sign.tag.half, sign.tag.center + sign.tag.half)
+    if min(first.x, first.y) < 0.0 or last.x > 864.0 or last.y > 720.0 {
+      return "a sign is cut off"
+    }
+
+    if gap_to(sign.tag, opening.great_vent) < 16.0 { return "a sign hides the great vent" }
+
+    line = line_of(sign)
+    for tag in names + all.filter(other => other != sign).map(other => other.tag) {
+      if gap_between(sign.tag, tag) < 3.0 { return "a sign touches another tag" }
+      if line.any(place => gap_to(tag, place) < 3.0) { return "a line touches a tag" }
+    }
+
+    for monkey in opening.monkeys {
+      if gap_to(sign.tag, monkey.position) < outline_of(monkey) { return "a monkey is on a sign" }
+      if line.any(place => place.distance_to(monkey.position) < outline_of(monkey)) {
+        return "a monkey is on a line"
+      }
+    }
+  }
+
+  for (sign, thing, rim) in [
+    (signs.vent, opening.great_vent, 16.0),
+    (signs.seat, opening.best_seat, 44.0),
+  ] {
+    if sign.tip.distance_to(thing) > rim + 1.0 { return "a line ends short" }
+    if gap_to(sign.tag, sign.tip) < 8.0 { return "a line is too short to see" }
+    if sign.tip.distance_to(sign.tag.center) > 260.0 { return "a line is too long" }
+  }
+
+  if line_of(signs.seat).any(place => place.distance_to(opening.great_vent) < 16.0) {
+    return "the seat's line crosses the vent"
+  }
+
+  none
+}
+
+// Finding out who sits where takes too long for 19,998 springs, so this fills every seat. The best
+// is always the first, by the great vent.
+fn crowded_opening(spring: Pool) -> Opening {
+  elders = List.filled_by(spring.seats.size, seat => Monkey {
+    character: spring.elders[(seat + spring.elders.size - 1) % spring.elders.size],
+    rank: 7,
+    position: spring.seats[seat],
+    seat,
+  })
+
+  Opening {
+    best_seat: spring.seats[0],
+    great_vent: spring.vents[0].place,
+    monkeys: [Monkey { character: cast.youngster, rank: 1, position: shore.middle }] + elders,
+  }
+}
+
+test "in every spring, each sign is whole and in the clear, and plainly points at its own thing" {
+  set_time_limit(10m)
+  kind = each(Kind.all)
+  for number in 1..=last_spring {
+    opening = crowded_opening(Pool(number, kind: kind))
+    for (size, breadth) in [
+      (22.0, 0.64),
+      (12.0 + F64(number % 11), 0.48 + 0.04 * F64(number % 5)),
+    ] {
+      expect (number, flaw_in(opening, size, breadth)) == (number, none)
     }
   }
 }
@@ -56,7 +165,7 @@ fn is_on_gold_ring(round: Round, place: Vector) -> Bool {
 
 // A rough measure of the page's font.
 fn guess_signs(round: Round, size: F64) -> Signs {
-  signs_for(round, size, (words, height) => 0.6 * height * F64(words.size))
+  signs_for(Opening(round), size, (words, height) => 0.6 * height * F64(words.size))
 }
 
 test "on the first screen, the page has no sign's gold on or around a name tag" with test_tabs {

@@ -11,7 +11,7 @@ import ./chart
 import ./cues
 import ./fixtures
 import ./heat { HeatPainter }
-import ./labels { Signs }
+import ./labels { Opening, Signs }
 import ./monkey
 import ./pen { Pen }
 import ./scenery
@@ -91,7 +91,7 @@ pub fn Scene.paint_heat_map(self, round: Round) {
 }
 
 pub fn Scene.signs_for(self, round: Round) -> Signs {
-  labels.signs_for(round, @letter_size(), (words, size) => labels.width_of(@pen, words, size))
+  labels.signs_for(Opening(round), @letter_size(), (words, size) => labels.width_of(@pen, words, size))
 }
 
 // Letters grow as the picture shrinks, so that they can be read on a phone.
