@@ -57,9 +57,6 @@ Only a mountain spring has boulders and snowmelt. Every other rule applies to bo
   heat, and the hint says when her wake is being drained. With an elder in the water, it says to
   lead the way clear of the snowmelt, where the valley's says across the pool.
 
-No sign covers a name tag on the first screen, and the great vent is signed whenever the hint names
-it.
-
 ### The puzzle, in mountain springs 1 to 24
 
 Left in peace, the top elder keeps the best seat all round in each. A scripted player, who only
@@ -82,6 +79,10 @@ springs 2, 13 and 21. **Other numbers carry no such promise.**
 - **The hint is clear of the best seat, its sitter and the soak button,** in any window and spring.
   In a wide window it lies over the top of the picture, or over the bottom if the best seat is in
   the top half. Otherwise it's below the picture, with a finger's button beside it.
+- **On the first screen, no sign touches a name tag,** another sign, a monkey or the start button,
+  in any window and spring. Each is whole, with a clear line to what it names. A sitter's name that
+  would hide the great vent goes above or beside her. The great vent is also signed whenever the
+  hint names it.
 - **In a light or dark contrast theme,** the yuzu, the thermometer and the keys to the map keep their
   own colors, with an edge in the theme's. The current spring's tile has the theme's highlight.
 
@@ -205,8 +206,11 @@ A round is played in ticks, 30 to a second. A monkey within 28 units of a seat i
   she gets up by herself, and nothing promises that every spring can be won.
 - In all 9,999 springs of each kind, the seats and vents are in the water and clear of each other,
   and any boulders and streams have the numbers, sizes and room given above.
-- No sign covers a name tag. That's tried in springs 1 to 40 of each kind with several sizes of
-  letter, and in 1 to 12 on the page.
+- The signs are in the clear in all 9,999 springs of each kind, with every seat filled, estimated
+  letters and two sizes of picture for each. Real seatings are tried in springs 1 to 40, and the
+  page's own letters and start button in 21 springs (test/signs.py). Letters that average over 0.64
+  of their height in width, which is broader than DejaVu Sans Bold, may leave no room, and then the
+  signs overlap what's there.
 - The controls, the clock, the hints, the saved records, and what the page shows. Page tests read
   back its figures, and sample the colors of the water, the monkeys, the boulders, the streams and
   the heat map, where her glides have to be solid and her splashes dotted.
@@ -222,8 +226,8 @@ A round is played in ticks, 30 to a second. A monkey within 28 units of a seat i
 - With Chromium's light and dark forced colors, every word and mark stands out on the first screen,
   in play, on the report and in the chooser (test/forced_colors.py).
 
-Nothing checks how the chimes sound, or reads back the letters on the canvas. Those, and the snow,
-steam and ice, were only looked at.
+Nothing checks how the chimes sound, or reads back the heat map's figures on the canvas. Those, and
+the snow, steam and ice, were only looked at.
 
 ## The code
 

@@ -6,16 +6,20 @@ import ./wording
 import ./controls
 import ./game
 import ./paint/scene { Scene }
-import ./paint/signposts { Sign }
+import ./paint/signposts { Area, Sign }
 import ./report { Legend }
 import ./rules/coach { Hint }
 import ./rules/grid
 import ./rules/pool { Kind }
+import ./rules/vector { Vector }
 import ./soaking { BankButton }
 
 // How often the browser has restored the canvas after losing its graphics. That leaves it blank, as
 // it does every layer that the scene keeps.
 var restorations = 0
+
+// Where the start button was on the first screen. In a wide window it lies over the picture.
+var start_area: Area? = none
 
 pub view Stage() {
   <div class="stage {game.round.pool.kind.name}">
@@ -65,7 +69,9 @@ fn hint() -> Hint {
 fn is_hint_low() -> Bool { game.best_seat.y < grid.height / 2.0 }
 
 // The button keeps to the half of the pool that the signs aren't in.
-fn has_signs_below() -> Bool { game.round.pool.vents[0].place.y > shore.middle.y }
+fn has_signs_below() -> Bool {
+  (game.round.pool.vents[0].place.y + game.best_seat.y) / 2.0 > shore.middle.y
+}
 
 fn description() -> Text {
   if game.phase != :over { return "The spring" }
@@ -96,6 +102,7 @@ fn animate(canvas: HTMLCanvasElement) {
     var picture = Scene(pen, game.round.pool, setting.scale)
     if setting.is_over { picture.paint_heat_map(game.round) }
     while setting_of(canvas) == setting {
+      if game.phase == :ready { @start_area = measure_start_button(canvas) }
       if not setting.is_over { paint(picture) }
       now = await Window.next_frame()
       if not is_still {
@@ -107,6 +114,16 @@ fn animate(canvas: HTMLCanvasElement) {
   }
 }
 
+// This takes in the focus ring. The button shrinks a little while it's pressed, which its offset
+// size leaves out.
+fn measure_start_button(canvas: HTMLCanvasElement) -> Area? {
+  button = try document.query_selector(".start")?.as<HTMLElement>()
+  (pool, box) = (canvas.get_bounding_client_rect(), button.get_bounding_client_rect())
+  center = Vector { x: box.x + box.width / 2.0 - pool.x, y: box.y + box.height / 2.0 - pool.y }
+  half = Vector { x: F64(button.offset_width + 8), y: F64(button.offset_height + 8) } / 2.0
+  Area { center: center * (grid.width / pool.width), half: half * (grid.width / pool.width) }
+}
+
 fn paint(picture: Scene) {
   picture.paint(game.round, game.aim(), game.spare_seconds, signs_on_show(picture))
 }
@@ -116,7 +133,7 @@ fn signs_on_show(picture: Scene) -> List<Sign> {
   is_vent_named = game.phase == :playing and hint() == :fill_wake
   if game.phase != :ready and not is_vent_named { return [] }
 
-  signs = picture.signs_for(game.untouched)
+  signs = picture.signs_for(game.untouched, @start_area)
   if is_vent_named { [signs.vent] } else { [signs.vent, signs.seat, signs.youngster] }
 }
 

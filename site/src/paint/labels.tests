@@ -16,10 +16,23 @@ fn lattice(area: Area, steps: Int) -> List<Vector> {
 }
 
 // `breadth` is the mean width of a letter over its height.
+fn names_as_placed(tableau: Tableau, size: F64, breadth: F64) -> List<Area> {
+  tableau.monkeys[1..].map(elder => {
+    name_area(elder, elder.position, tableau, size, (words, _) => breadth * size * F64(words.size))
+  })
+}
+
+// Each is below its elder, unless it would hide the great vent there.
 fn name_tags(round: Round, size: F64, breadth: F64) -> List<Area> {
-  round.troop.monkeys[1..].map(elder => Area {
-    center: elder.position + Vector { y: elder.character.size + 0.7 * size },
-    half: Vector { x: breadth * F64(elder.character.title.size + 2) / 2.0 + 0.6, y: 0.75 } * size,
+  placed = names_as_placed(Tableau(round), size, breadth)
+  List.filled_by(placed.size, i => {
+    elder = round.troop.monkeys[i + 1]
+    below = Area {
+      center: elder.position + Vector { y: elder.character.size + 0.7 * size },
+      half: Vector { x: breadth * F64(elder.character.title.size + 2) / 2.0 + 0.6, y: 0.75 } * size,
+    }
+
+    if gap_to(below, round.pool.vents[0].place) > 16.0 { below } else { placed[i] }
   })
 }
 
@@ -28,7 +41,8 @@ test "in letters of any size and breadth, no sign or its line covers a name tag 
   round = Round(each(1..=40), kind: each(Kind.all))
   for size in [12.0, 15.0, 18.0, 22.0] {
     for breadth in [0.48, 0.56, 0.64] {
-      signs = signs_for(Opening(round), size, (words, height) => breadth * height * F64(words.size))
+      signs =
+        signs_for(Tableau(round), none, size, (words, height) => breadth * height * F64(words.size))
       for sign in [signs.seat, signs.vent, signs.youngster] {
         line = List.filled_by(51, i => sign.tip + (sign.tag.center - sign.tip) * (F64(i) / 50.0))
         for name in name_tags(round, size, breadth) {
@@ -67,18 +81,18 @@ fn line_of(sign: Sign) -> List<Vector> {
 fn outline_of(monkey: Monkey) -> F64 { 1.2 * monkey.character.size }
 
 // What a player would find wrong with a first screen, if anything.
-fn flaw_in(opening: Opening, size: F64, breadth: F64) -> Str? {
-  signs = signs_for(opening, size, (words, height) => breadth * height * F64(words.size))
-  elders = opening.monkeys[1..]
-  names = elders.map(elder => {
-    name_area(elder, elder.position, breadth * size * F64(name_of(elder).size), size)
-  })
-
+fn flaw_in(tableau: Tableau, button: Area?, size: F64, breadth: F64) -> Str? {
+  signs = signs_for(tableau, button, size, (words, height) => breadth * height * F64(words.size))
+  elders = tableau.monkeys[1..]
+  names = names_as_placed(tableau, size, breadth)
   for i, name in names {
-    (elder, chin) = (elders[i].position, Vector { y: 0.35 * elders[i].character.size })
-    if gap_to(name, opening.great_vent) < 16.0 { return "a name hides the great vent" }
-    if gap_to(name, elder) > outline_of(elders[i]) { return "a name is away from its elder" }
-    if name.center.y - name.half.y < (elder + chin).y { return "a name hides a face" }
+    elder = elders[i]
+    if gap_to(name, tableau.great_vent) < 16.0 { return "a name hides the great vent" }
+    if gap_to(name, elder.position) > outline_of(elder) { return "a name is away from its elder" }
+    if elders.any(it => gap_to(name, it.position) < 0.9 * it.character.size) {
+      return "a name hides a face"
+    }
+
     if names[..i].any(other => gap_between(name, other) == 0.0) { return "two names touch" }
   }
 
@@ -89,15 +103,17 @@ fn flaw_in(opening: Opening, size: F64, breadth: F64) -> Str? {
       return "a sign is cut off"
     }
 
-    if gap_to(sign.tag, opening.great_vent) < 16.0 { return "a sign hides the great vent" }
+    if gap_to(sign.tag, tableau.great_vent) < 16.0 { return "a sign hides the great vent" }
 
     line = line_of(sign)
-    for tag in names + all.filter(other => other != sign).map(other => other.tag) {
+    for tag in names
+        + [button].filter_map(it => it)
+        + all.filter(other => other != sign).map(other => other.tag) {
       if gap_between(sign.tag, tag) < 3.0 { return "a sign touches another tag" }
       if line.any(place => gap_to(tag, place) < 3.0) { return "a line touches a tag" }
     }
 
-    for monkey in opening.monkeys {
+    for monkey in tableau.monkeys {
       if gap_to(sign.tag, monkey.position) < outline_of(monkey) { return "a monkey is on a sign" }
       if line.any(place => place.distance_to(monkey.position) < outline_of(monkey)) {
         return "a monkey is on a line"
@@ -106,16 +122,19 @@ fn flaw_in(opening: Opening, size: F64, breadth: F64) -> Str? {
   }
 
   for (sign, thing, rim) in [
-    (signs.vent, opening.great_vent, 16.0),
-    (signs.seat, opening.best_seat, 44.0),
+    (signs.vent, tableau.great_vent, 16.0),
+    (signs.seat, tableau.best_seat, 44.0),
   ] {
     if sign.tip.distance_to(thing) > rim + 1.0 { return "a line ends short" }
     if gap_to(sign.tag, sign.tip) < 8.0 { return "a line is too short to see" }
     if sign.tip.distance_to(sign.tag.center) > 260.0 { return "a line is too long" }
   }
 
-  if line_of(signs.seat).any(place => place.distance_to(opening.great_vent) < 16.0) {
-    return "the seat's line crosses the vent"
+  for place in line_of(signs.seat) {
+    if place.distance_to(tableau.great_vent) < 16.0 { return "the seat's line crosses the vent" }
+    if place.distance_to(place.nearest_between(signs.vent.tip, signs.vent.tag.center)) < 3.0 {
+      return "the lines cross"
+    }
   }
 
   none
@@ -123,7 +142,7 @@ fn flaw_in(opening: Opening, size: F64, breadth: F64) -> Str? {
 
 // Finding out who sits where takes too long for 19,998 springs, so this fills every seat. The best
 // is always the first, by the great vent.
-fn crowded_opening(spring: Pool) -> Opening {
+fn crowded_tableau(spring: Pool) -> Tableau {
   elders = List.filled_by(spring.seats.size, seat => Monkey {
     character: spring.elders[(seat + spring.elders.size - 1) % spring.elders.size],
     rank: 7,
@@ -131,23 +150,45 @@ fn crowded_opening(spring: Pool) -> Opening {
     seat,
   })
 
-  Opening {
+  Tableau {
     best_seat: spring.seats[0],
     great_vent: spring.vents[0].place,
     monkeys: [Monkey { character: cast.youngster, rank: 1, position: shore.middle }] + elders,
   }
 }
 
+// Where style.css puts the start button in a wide window, if the picture is this many pixels wide.
+// In the tests' font it's 172 pixels long, and this allows for a broader one.
+fn start_button(spring: Pool, pixels: F64) -> Area {
+  pixel = 864.0 / pixels
+  half = Vector { x: 99.0, y: 27.0 } * pixel
+  (x, y) = match (spring.kind, (spring.vents[0].place.y + spring.seats[0].y) / 2.0 > 366.0) {
+    (:valley, false) => (432.0, 432.0 + 33.0 * pixel)
+    (:valley, true) => (432.0, 302.4 - 23.0 * pixel)
+    (:mountain, false) => (109.0 * pixel, 720.0 - 37.0 * pixel)
+    (:mountain, true) => (109.0 * pixel, 37.0 * pixel)
+  }
+
+  Area { center: Vector { x, y }, half }
+}
+
 test "in every spring, each sign is whole and in the clear, and plainly points at its own thing" {
   set_time_limit(10m)
   kind = each(Kind.all)
   for number in 1..=last_spring {
-    opening = crowded_opening(Pool(number, kind: kind))
-    for (size, breadth) in [
-      (22.0, 0.64),
-      (12.0 + F64(number % 11), 0.48 + 0.04 * F64(number % 5)),
+    spring = Pool(number, kind: kind)
+    tableau = crowded_tableau(spring)
+
+    // The smallest picture with the broadest letters, and then one of the rest.
+    for (pixels, breadth) in [
+      (268.0, 0.64),
+      (268.0 + F64(number % 499), 0.48 + 0.04 * F64(number % 5)),
     ] {
-      expect (number, flaw_in(opening, size, breadth)) == (number, none)
+      size = (9.5 * 864.0 / pixels).clamp(12.0, 22.0)
+      for button in [none, some(start_button(spring, pixels))] {
+        flaw = flaw_in(tableau, button, size, breadth)
+        expect flaw.map(it => "{number} at {pixels} pixels: {it}") == none
+      }
     }
   }
 }
@@ -165,7 +206,7 @@ fn is_on_gold_ring(round: Round, place: Vector) -> Bool {
 
 // A rough measure of the page's font.
 fn guess_signs(round: Round, size: F64) -> Signs {
-  signs_for(Opening(round), size, (words, height) => 0.6 * height * F64(words.size))
+  signs_for(Tableau(round), none, size, (words, height) => 0.6 * height * F64(words.size))
 }
 
 test "on the first screen, the page has no sign's gold on or around a name tag" with test_tabs {

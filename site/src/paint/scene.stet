@@ -11,11 +11,11 @@ import ./chart
 import ./cues
 import ./fixtures
 import ./heat { HeatPainter }
-import ./labels { Opening, Signs }
+import ./labels { Tableau, Signs }
 import ./monkey
 import ./pen { Pen }
 import ./scenery
-import ./signposts { Sign }
+import ./signposts { Area, Sign }
 import ./streams
 import ./weather { Weather }
 
@@ -75,9 +75,10 @@ fn Scene.paint_troop(self, round: Round, spare_seconds: F64) {
         boulder.step(round.pool.boulders, it.position, it.position + it.velocity * spare_seconds),
       )
     )
+  tableau = Tableau(round)
   for (it, place) in back_to_front {
     monkey.paint(@pen, it, place, @time)
-    labels.paint_name(@pen, it, place, @letter_size())
+    labels.paint_name(@pen, it, place, tableau, @letter_size())
     if round.tick > ticks_a_second + 1 { cues.paint_surprise(@pen, it, place) }
   }
 }
@@ -90,8 +91,13 @@ pub fn Scene.paint_heat_map(self, round: Round) {
   chart.paint_seats(@pen, round, @letter_size())
 }
 
-pub fn Scene.signs_for(self, round: Round) -> Signs {
-  labels.signs_for(Opening(round), @letter_size(), (words, size) => labels.width_of(@pen, words, size))
+pub fn Scene.signs_for(self, round: Round, button: Area?) -> Signs {
+  labels.signs_for(
+    Tableau(round),
+    button,
+    @letter_size(),
+    (words, size) => labels.width_of(@pen, words, size),
+  )
 }
 
 // Letters grow as the picture shrinks, so that they can be read on a phone.
