@@ -162,7 +162,12 @@ pub fn paint_sign(pen: Pen, sign: Sign, name_size: F64) {
   pen.begin_path()
   pen.move_to(sign.tip.x, sign.tip.y)
   pen.line_to(sign.tag.center.x, sign.tag.center.y)
-  stroke(pen, gold, 2.0)
-  disc(pen, sign.tip, 3.0, gold)
+
+  // The line grows with the letters, and its dark edge shows against hot water and snow.
+  width = 1.0 + name_size / 11.0
+  stroke(pen, night, width + 2.0)
+  stroke(pen, gold, width)
+  disc(pen, sign.tip, width + 2.0, night)
+  disc(pen, sign.tip, width + 1.0, gold)
   paint_tag(pen, sign.tag.center, sign.words, name_size * sign_scale, is_gold: true)
 }

@@ -126,7 +126,7 @@ fn flaw_in(tableau: Tableau, button: Area?, size: F64, breadth: F64) -> Str? {
     (signs.seat, tableau.best_seat, 44.0),
   ] {
     if sign.tip.distance_to(thing) > rim + 1.0 { return "a line ends short" }
-    if gap_to(sign.tag, sign.tip) < 8.0 { return "a line is too short to see" }
+    if gap_to(sign.tag, sign.tip) < 13.0 { return "a line is too short to see" }
     if sign.tip.distance_to(sign.tag.center) > 260.0 { return "a line is too long" }
   }
 

@@ -12,11 +12,11 @@ pub data Sign { words: Text, tag: Area, tip: Vector }
 // Something in the picture, which is all within `radius` of its middle.
 pub data Sight { center: Vector, radius: F64 }
 
-// This is more than the radius of the dot at a sign's tip.
+// This leaves room for the dot at a sign's tip.
 const margin = 5.0
 
 // This much of a sign's line has to show, and one that's longer than this is hard to follow.
-const shortest_line = 10.0
+const shortest_line = 14.0
 const longest_line = 250.0
 
 // The ways in which a sign may be moved, from the least up. They spiral out as a sunflower's seeds
