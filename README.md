@@ -83,8 +83,9 @@ springs 2, 13 and 21. **Other numbers carry no such promise.**
   in any window and spring. Each is whole, with a clear line to what it names. A sitter's name that
   would hide the great vent goes above or beside her. The great vent is also signed whenever the
   hint names it.
-- **In a light or dark contrast theme,** the yuzu, the thermometer and the keys to the map keep their
-  own colors, with an edge in the theme's. The current spring's tile has the theme's highlight.
+- **In a light or dark contrast theme,** the yuzu, the thermometer and the keys to the map keep
+  their own colors, with an edge in the theme's. The current spring's tile has the theme's
+  highlight.
 
 ## Where the brief was open
 
@@ -220,7 +221,8 @@ A round is played in ticks, 30 to a second. A monkey within 28 units of a seat i
   well clear of the seat in 20 sizes of window, with the seat in six places (`overlays.tests`).
 - The pool is in view when play begins, and the toolbar and the heat map's figures aren't hidden.
   Each is tried in several sizes of window.
-- The longest hint is off the best seat, and no hint touches a soak button, in those 20 windows.
+- In 20 sizes of window, the longest hint is off the best seat in six springs, and the hint is off
+  both soak buttons in six (`overlays.tests`).
 - Every canvas on each screen looks the same after Chromium's GPU process is crashed
   (test/graphics_reset.py).
 - With Chromium's light and dark forced colors, every word and mark stands out on the first screen,
@@ -237,7 +239,7 @@ the snow, steam and ice, were only looked at.
   boulders (`boulder`) and streams (`snowmelt`), and `bank` places the mouse's button for a soak.
 - site/src/paint/ draws it.
 - site/src/ has the state (`game`, `controls`, `sound`) and the views.
-- test/ has scripts that drive the built page in Chromium, for what a page test can't do to a browser.
+- test/ has scripts that drive the built page in Chromium, for what a page test can't do.
 
 The page uses Stet's look, icons, dialog, tabs and shortcuts. It leaves out extra/data_table, since
 the troop and the timeline are short lists in a fixed order, with nothing to sort, filter or select.
