@@ -1,6 +1,6 @@
-import test_tabs { css, open_blank_tab, wait }
+import test_tabs { css, wait }
 import ./rules/pool { Pool }
-import ./browsing { canvas, color_at, gauge, open, point_at, shows_youngster_at, start }
+import ./browsing { color_at, gauge, hex_at, open, point_at, shows_youngster_at, start }
 import ./paint/monkey
 import ./paint/ramp
 import ./rules/grid
@@ -25,8 +25,8 @@ test "each monkey is painted where she is" {
   set_time_limit(120s)
   tab = open("/")
   for it in Round(1).troop.monkeys {
-    seen = color_at(tab, it.position - Vector { y: 0.3 * it.character.size })
-    expect "#{seen.r.hex(2)}{seen.g.hex(2)}{seen.b.hex(2)}" == monkey.coat_of(it.character).face
+    face = it.position - Vector { y: 0.3 * it.character.size }
+    expect hex_at(tab, face) == monkey.coat_of(it.character).face
   }
 }
 
@@ -78,17 +78,11 @@ test "a key glides, Shift dashes, and a key that's let go with Shift held doesn'
 
 test "on a phone the page fits, and a tap sends her to that place" {
   set_time_limit(120s)
-  tab = open_blank_tab()
-  tab.add_touch_screen()
-  tab.resize(390, 760)
-  tab.visit("/")
-  tab.set_frame_rate(5)
+  tab = open("/", width: 390, height: 760, has_touch_screen: true)
   expect not tab.overflows_horizontally(css("html"))
   tab.tap("Start paddling")
   goal = middle + Vector { x: 60.0, y: -130.0 }
-  pixel = browsing.on_screen(tab, goal)
-  tab.finger_down(canvas(), pixel.x, pixel.y)
-  tab.finger_up()
+  browsing.tap_at(tab, goal)
   wait(4s)
   expect shows_youngster_at(tab, goal)
 }
@@ -112,7 +106,7 @@ test "a glide from the vent leaves a hot ribbon, and frees the best seat for her
   expect gauge(tab, "score") == "0.0 s"
   point_at(tab, Pool(1).seats[0])
   wait(4s)
-  expect shows_youngster_at(tab, Pool(1).seats[0]) and tab.count(css(".counting")) == 1
+  expect shows_youngster_at(tab, Pool(1).seats[0]) and browsing.is_in_best_seat(tab)
   expect tab.texts(css(".doing"))[2] == "best seat" and tab.has_text(css(".holder"), "Mame")
 }
 

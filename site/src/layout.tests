@@ -1,20 +1,11 @@
-import test_tabs { BrowserTab, css, open_blank_tab, wait }
-import ./browsing { canvas, is_in_window }
-import ./rules/vector { Vector }
+import test_tabs { css, wait }
+import ./browsing { canvas, is_in_window, open }
 
 with test_tabs
 
-fn open_in(width: Int, height: Int, address: Str) -> BrowserTab {
-  tab = open_blank_tab()
-  tab.resize(width, height)
-  tab.visit(address)
-  tab.set_frame_rate(5)
-  tab
-}
-
 test "in a squarish window, a round begins with the whole pool and the clock in view" {
   set_time_limit(120s)
-  tab = open_in(720, 620, "/")
+  tab = open("/", width: 720, height: 620)
   tab.click("Start paddling")
   wait(400ms)
   expect is_in_window(tab, canvas(), 720, 620) and is_in_window(tab, css(".gauges"), 720, 620)
@@ -23,7 +14,7 @@ test "in a squarish window, a round begins with the whole pool and the clock in 
 test "in any window, and however it's scrolled, play begins with the whole pool in view" {
   set_time_limit(5m)
   width = each(320, 568, 640, 720, 1000)
-  tab = open_in(width, 800, "/")
+  tab = open("/", width: width)
   for height in [256, 320, 480, 620, 850] {
     tab.resize(width, height)
     tab.click("Start paddling")
@@ -41,27 +32,20 @@ test "in any window, and however it's scrolled, play begins with the whole pool 
 
 test "in any window and any spring, the legend hides no seat's figure on the heat map" {
   set_time_limit(5m)
-  tab = open_in(740, 340, "/")
+  tab = open("/", width: 740, height: 340)
   tab.click("Start paddling")
   wait(91s)
-
-  // No shore bulges far enough to put a seat above y = 77, and a tag reaches 17 above its seat.
   for (width, height) in [
     (740, 340), (640, 480), (800, 600), (1000, 540), (1280, 800), (390, 760),
   ] {
     tab.resize(width, height)
-    (legend, map) = (tab.bounding_box(css(".legend")), tab.bounding_box(canvas()))
-    tag_top = map.y + browsing.on_screen(tab, Vector { y: 77.0 - 17.0 }).y
-    expect legend.y + legend.height <= tag_top or legend.y >= map.y + map.height
+    expect browsing.is_legend_clear_of_figures(tab)
   }
 }
 
 test "with the longest label on the spring's button, the toolbar fits any window" {
   set_time_limit(120s)
-  tab = open_blank_tab()
-  if each(false, true) { tab.add_touch_screen() }
-  tab.visit("/?mountain=9999")
-  tab.set_frame_rate(5)
+  tab = open("/?mountain=9999", has_touch_screen: each(false, true))
   tab.store(:local, "mountain_records", `{"best_scores":[[9999,2400]]}`)
   expect tab.texts(css(".spring small")) == ["best 80.0 s"]
   for (width, height) in [(360, 640), (320, 568), (667, 375), (740, 340), (1000, 700)] {
@@ -73,7 +57,7 @@ test "with the longest label on the spring's button, the toolbar fits any window
 
 test "the mountain springs' tiles fit the chooser on a narrow phone" {
   set_time_limit(120s)
-  tab = open_in(each(320, 360, 390), 640, "/?mountain=1")
+  tab = open("/?mountain=1", width: each(320, 360, 390), height: 640)
   tab.store(:local, "mountain_records", `{"best_scores":[[10,2400],[11,2400],[12,2400]]}`)
   tab.click(css(".spring"))
   (tiles, last) = (tab.bounding_box(css(".tiles")), tab.bounding_box(css(".tiles > :last-child")))

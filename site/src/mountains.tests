@@ -1,6 +1,6 @@
 // What the page shows of a mountain spring.
 import test_tabs { BrowserTab, css, wait }
-import ./browsing { color_at, open, point_at }
+import ./browsing { color_at, glide, open, point_at, tile }
 import ./rules/pool { Pool }
 import ./rules/shore { middle }
 import ./rules/vector { Vector }
@@ -54,9 +54,7 @@ test "the heat map has the boulders and streams, and its longer legend hides no 
   expect tab.has_text(css(".legend"), "boulder") and tab.has_text(css(".legend"), "snowmelt")
   for (width, height) in [(740, 340), (1100, 600), (1200, 705), (1280, 800), (390, 760)] {
     tab.resize(width, height)
-    (legend, map) = (tab.bounding_box(css(".legend")), tab.bounding_box(browsing.canvas()))
-    tag_top = map.y + browsing.on_screen(tab, Vector { y: 77.0 - 17.0 }).y
-    expect legend.y + legend.height <= tag_top or legend.y >= map.y + map.height
+    expect browsing.is_legend_clear_of_figures(tab)
   }
 }
 
@@ -74,31 +72,20 @@ test "the hint speaks of the snowmelt when she takes a hot wake into it" {
   expect browsing.gauge(tab, "wake") == "34.0 °C"
 }
 
-// The words and the yuzu on the third tile of one kind.
-fn third_tile(tab: BrowserTab, kind: Str) -> (Text, Int) {
-  tab.click(css(".spring"))
-  tab.click("{kind} springs")
-  tile = (tab.texts(css(".tiles small"))[2], tab.count(css(".tiles > :nth-child(3) .earned")))
-  tab.click("Close")
-  tile
-}
-
 test "12 seconds in mountain spring 3 is a record, beside an old one of 40 in the valley" {
   set_time_limit(5m)
   tab = open("/?mountain=3")
   tab.store(:local, "records", `{"best_scores":[[3,1200]]}`)
-  expect third_tile(tab, "Valley") == ("3 elders, 40.0 s", 2)
-  expect third_tile(tab, "Mountain") == ("3 elders", 0)
+  expect tile(tab, "Valley", 3) == ("3 elders, 40.0 s", 2)
+  expect tile(tab, "Mountain", 3) == ("3 elders", 0)
 
   spring = Pool(3, kind: :mountain)
-  (vent, seat) = (spring.vents[0].place, spring.seats[0])
-  doorstep = seat + (middle - seat).with_length(60.0)
-  route = [vent, doorstep, Vector { x: 190.0, y: 480.0 }, Vector { x: 560.0, y: 345.0 }]
+  (bend, end) = (Vector { x: 190.0, y: 480.0 }, Vector { x: 560.0, y: 345.0 })
   tab.click("Start paddling")
-  point_at(tab, vent)
-  wait(4s)
-  for i in 1..route.size { browsing.glide(tab, route[i - 1], route[i]) }
-  point_at(tab, seat)
+  doorstep = browsing.bring_heat_to_best_seat(tab, spring, 4s)
+  glide(tab, doorstep, bend)
+  glide(tab, bend, end)
+  point_at(tab, spring.seats[0])
   tab.set_frame_rate(15)
   expect test_tabs.becomes_true(20s, () => browsing.gauge(tab, "score") == "12.0 s")
   point_at(tab, middle)
@@ -107,7 +94,7 @@ test "12 seconds in mountain spring 3 is a record, beside an old one of 40 in th
   expect tab.texts(css("h2 b")) == ["12.0 s"] and tab.is_visible("Your best here yet")
 
   tab.reload()
-  expect third_tile(tab, "Mountain") == ("3 elders, 12.0 s", 1)
-  expect third_tile(tab, "Valley") == ("3 elders, 40.0 s", 2)
+  expect tile(tab, "Mountain", 3) == ("3 elders, 12.0 s", 1)
+  expect tile(tab, "Valley", 3) == ("3 elders, 40.0 s", 2)
   expect tab.texts(css(".spring small")) == ["best 12.0 s"]
 }

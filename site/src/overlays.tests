@@ -1,9 +1,8 @@
 // What lies over the picture in play, in any window and wherever the best seat is.
 import test_tabs { BoundingBox, BrowserTab, becomes_true, css, wait }
-import ./browsing { box_around, canvas, is_in_window }
+import ./browsing { box_around, is_in_window, open }
 import ./rules/bank
 import ./rules/pool { Pool }
-import ./rules/shore { middle }
 import ./rules/vector { Vector }
 
 with test_tabs
@@ -22,15 +21,6 @@ const cramped_windows: List<(Int, Int)> = [
 
 // Their best seats go round the shore, and those of 14 and 19 are the nearest to its middle line.
 const springs: List<Int> = [14, 23, 25, 19, 16, 20]
-
-fn with_her_seated(number: Int) -> BrowserTab {
-  tab = browsing.open_on_touch_screen(1280, 800, "/?spring={number}")
-  tab.click("Start paddling")
-  browsing.lure(tab, Pool(number))
-  browsing.point_at(tab, Pool(number).seats[0])
-  expect becomes_true(5s, () => tab.count(css(".soak")) == 1)
-  tab
-}
 
 // Carrying on after a pause brings the pool into view, as starting does.
 fn carry_on_in(tab: BrowserTab, width: Int, height: Int) {
@@ -53,7 +43,9 @@ test "each button is in view and off the hint, and a finger's is well away from 
   set_time_limit(10m)
   number = each(springs)
   seat = Pool(number).seats[0]
-  tab = with_her_seated(number)
+  tab = open("/?spring={number}", has_touch_screen: true)
+  browsing.take_best_seat(tab, Pool(number))
+  expect tab.count(css(".soak")) == 1
   for (width, height) in windows {
     carry_on_in(tab, width, height)
     expect is_in_window(tab, css(".over-pool .soak"), width, height)
@@ -95,7 +87,7 @@ test "at 640 by 360 the hint can be read, and is off the best seat and its sitte
     ("/?spring=14", Pool(14)),
     ("/?mountain=14", Pool(14, kind: :mountain)),
   )
-  tab = browsing.open_on_touch_screen(640, 360, address)
+  tab = open(address, width: 640, height: 360, has_touch_screen: true)
   tab.tap("Start paddling")
   expect tab.is_visible("Swim over the great vent to fill her wake with heat.")
   expect is_in_window(tab, css(".hint"), 640, 360) and is_hint_clear_of(tab, spring.seats[0])
@@ -104,10 +96,7 @@ test "at 640 by 360 the hint can be read, and is off the best seat and its sitte
 }
 
 fn lure_to_longest_hint(tab: BrowserTab, spring: Pool) {
-  (vent, seat) = (spring.vents[0].place, spring.seats[0])
-  browsing.point_at(tab, vent)
-  wait(4s)
-  browsing.glide(tab, vent, seat + (middle - seat).with_length(60.0))
+  _ = browsing.bring_heat_to_best_seat(tab, spring, 4s)
   expect becomes_true(5s, () => tab.has_text(css(".hint"), "is in the water. Lead the way"))
 }
 
@@ -123,7 +112,7 @@ test "in any window, the longest hint is in view, and off the best seat and the 
     ("/?spring=2844", Pool(2844)),
     ("/?spring=2502", Pool(2502)),
   )
-  tab = browsing.open_on_touch_screen(1280, 800, address)
+  tab = open(address, has_touch_screen: true)
   tab.tap("Start paddling")
   lure_to_longest_hint(tab, spring)
   button = bank.button_place(spring, spring.seats[0])

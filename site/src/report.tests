@@ -1,5 +1,5 @@
 import test_tabs { BrowserTab, css, role, wait }
-import ./browsing { color_at, gauge, point_at, start }
+import ./browsing { color_at, gauge, hex_at, point_at, start }
 import ./paint/fixtures
 import ./paint/ramp
 import ./rules/grid
@@ -126,8 +126,9 @@ test "the heat map has her splashes dotted, her glides solid, and a tag on each 
 
   // This looks at each tag just above its letters.
   for seat, place in Pool(1).seats {
-    tag = color_at(tab, place + Vector { y: -7.0 })
-    is_gold = "#{tag.r.hex(2)}{tag.g.hex(2)}{tag.b.hex(2)}" == fixtures.gold
+    spot = place + Vector { y: -7.0 }
+    tag = color_at(tab, spot)
+    is_gold = hex_at(tab, spot) == fixtures.gold
     is_dark = tag.r < 65 and tag.g < 65 and tag.b < 65
     expect if seat == 0 { is_gold } else { is_dark }
   }

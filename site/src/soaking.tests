@@ -1,5 +1,5 @@
 import test_tabs { BrowserTab, becomes_true, css, role, wait }
-import ./browsing { canvas, gauge, open, point_at }
+import ./browsing { canvas, gauge, is_in_best_seat, open, point_at, take_best_seat, tile }
 import ./rules/bank
 import ./rules/grid
 import ./rules/pool { Pool }
@@ -41,28 +41,10 @@ fn at_tick_600_of_mountain_2() -> BrowserTab {
   tab
 }
 
-// A rougher lure, which is much quicker to test.
-fn take_best_seat(tab: BrowserTab, spring: Pool) {
-  tab.click("Start paddling")
-  browsing.lure(tab, spring)
-  point_at(tab, spring.seats[0])
-  expect becomes_true(5s, () => is_in_best_seat(tab))
-}
-
-fn is_in_best_seat(tab: BrowserTab) -> Bool { tab.count(css(".counting")) == 1 }
-
 // Even at five frames a second, a soak is four times as quick as waiting.
 fn reported_time(tab: BrowserTab) -> Text {
   expect becomes_true(20s, () => tab.is_visible(css(".report")))
   tab.texts(css("h2 b"))[0]
-}
-
-fn second_tile(tab: BrowserTab, kind: Str) -> Text {
-  tab.click(css(".spring"))
-  tab.click("{kind} springs")
-  words = tab.texts(css(".tiles small"))[1]
-  tab.click("Close")
-  words
 }
 
 fn is_offered(tab: BrowserTab) -> Bool { tab.is_visible(role(:button, "Soak to the end")) }
@@ -100,8 +82,8 @@ test "F soaks to an ordinary report, whatever the pointer and keys do, and saves
   wait(1s)
   expect reported_time(tab) == "78.6 s" and tab.is_visible("Your best here yet")
   tab.reload()
-  expect second_tile(tab, "Mountain") == "3 elders, 78.6 s"
-  expect second_tile(tab, "Valley") == "3 elders" and tab.stored(:local, "records") is none
+  expect tile(tab, "Mountain", 2) == ("3 elders, 78.6 s", 3)
+  expect tile(tab, "Valley", 2) == ("3 elders", 0) and tab.stored(:local, "records") is none
 }
 
 test "an elder who comes back during a soak turns her out, and the record stands" {
@@ -134,7 +116,7 @@ test "a soak that's given up saves nothing, and the next round is an ordinary on
 
   wait(20s)
   expect (gauge(tab, "score"), gauge(tab, "clock")) == ("0.0 s", "1:30")
-  expect second_tile(tab, "Mountain") == "3 elders" and tab.stored_keys(:local).is_empty()
+  expect tile(tab, "Mountain", 2) == ("3 elders", 0) and tab.stored_keys(:local).is_empty()
   tab.click("Start paddling")
   goal = middle + Vector { x: 60.0 }
   point_at(tab, goal)
@@ -231,7 +213,7 @@ test "in a small window too, the mouse can reach the button, and any other way l
 test "a finger's button is in view and off the pool, so that taps at the seat start no soak" {
   set_time_limit(5m)
   (width, height) = each((390, 800), (844, 390))
-  tab = browsing.open_on_touch_screen(width, height, "/")
+  tab = open("/", width: width, height: height, has_touch_screen: true)
   tab.tap("Start paddling")
   browsing.lure(tab, Pool(1))
 
@@ -255,7 +237,7 @@ test "in a small touch window, taps at and around the best seat start no soak" {
   set_time_limit(5m)
   height = each(340, 372)
   seat = Pool(3).seats[0]
-  tab = browsing.open_on_touch_screen(360, height, "/?spring=3")
+  tab = open("/?spring=3", width: 360, height: height, has_touch_screen: true)
   tab.tap("Start paddling")
   browsing.lure(tab, Pool(3))
   browsing.tap_at(tab, seat)
@@ -277,7 +259,7 @@ test "in a small touch window, taps at and around the best seat start no soak" {
 test "a tap at the edge of the seat starts no soak while the mouse's button is beside it" {
   set_time_limit(5m)
   seat = Pool(1).seats[0]
-  tab = browsing.open_on_touch_screen(320, 256, "/")
+  tab = open("/", width: 320, height: 256, has_touch_screen: true)
   take_best_seat(tab, Pool(1))
 
   // The browser gives a tap that nearly hits a button to that button.

@@ -1,5 +1,5 @@
 import test_tabs { css, role, wait }
-import ./browsing { color_at, gauge, open, start }
+import ./browsing { gauge, hex_at, open, start }
 import ./paint/monkey
 import ./rules/cast { Character }
 import ./rules/vector { Vector }
@@ -33,8 +33,7 @@ test "a shared address shows the spring that it did in the first release" {
     (Character.kenta, 638.0, 542.0),
   ]
   for (elder, x, y) in sitters {
-    seen = color_at(tab, Vector { x, y: y - 0.3 * elder.size })
-    expect "#{seen.r.hex(2)}{seen.g.hex(2)}{seen.b.hex(2)}" == monkey.coat_of(elder).face
+    expect hex_at(tab, Vector { x, y: y - 0.3 * elder.size }) == monkey.coat_of(elder).face
   }
 
   tab.click("Start paddling")

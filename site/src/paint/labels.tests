@@ -1,5 +1,5 @@
 import test_tabs { BrowserTab, css, wait }
-import ../browsing { color_at }
+import ../browsing { hex_at }
 import ../rules/pool { Kind, Pool, last_spring }
 
 fn is_within(area: Area, place: Vector, slack: F64) -> Bool {
@@ -193,10 +193,7 @@ test "in every spring, each sign is whole and in the clear, and plainly points a
   }
 }
 
-fn is_gold_at(tab: BrowserTab, place: Vector) -> Bool {
-  color = color_at(tab, place)
-  "#{color.r.hex(2)}{color.g.hex(2)}{color.b.hex(2)}" == gold
-}
+fn is_gold_at(tab: BrowserTab, place: Vector) -> Bool { hex_at(tab, place) == gold }
 
 // The ring round the best seat is gold too, and runs behind its sitter's tag.
 fn is_on_gold_ring(round: Round, place: Vector) -> Bool {
