@@ -2,7 +2,7 @@
 """What the page shows in light and dark contrast themes, which replace its colors."""
 import math
 
-from support.chromium import POOL, Box, difference, open_tab
+from support.chromium import Box, difference, open_tab
 
 YUZU_YELLOW = (255, 196, 31)
 
@@ -99,23 +99,18 @@ def expect_all_to_show(tab, theme):
     assert not faint, f"in a {theme} theme, these are too faint:\n" + "\n".join(faint)
 
 
-def lead_to(tab, x, y):
-    pool = tab.box(POOL)
-    tab.point_at(pool.x + x * pool.width / 864, pool.y + y * pool.width / 864)
-
-
 def earn_two_yuzu(tab):
     """From mountain spring 2's great vent, lures the elders off, and sits for 40 seconds."""
     route = [(455, 125), (513, 203), (490, 300), (640, 470)]
     for start, end in zip(route, route[1:]):
         steps = round(math.dist(start, end) / 10)
         for step in range(1, steps + 1):
-            lead_to(tab, *(a + (b - a) * step / steps for a, b in zip(start, end)))
+            tab.lead_to(*(a + (b - a) * step / steps for a, b in zip(start, end)))
             tab.skip(0.25)
 
-    lead_to(tab, 540, 149)
+    tab.lead_to(540, 149)
     tab.skip(42)
-    lead_to(tab, 432, 366)
+    tab.lead_to(432, 366)
     while tab.texts(".clock dd") != ["0:01"]:
         tab.skip(1)
     tab.wait(2)
@@ -128,7 +123,7 @@ with open_tab() as tab:
 
     tab.click(".start")
     tab.wait(0.5)
-    lead_to(tab, 455, 125)
+    tab.lead_to(455, 125)
     tab.skip(4)
     for theme in themes(tab):
         expect_all_to_show(tab, theme)

@@ -1,6 +1,6 @@
 #!/usr/bin/env -S python3 -B
 """The pictures come back after the browser's graphics restart, as after a driver's crash."""
-from support.chromium import POOL, difference, open_tab
+from support.chromium import Box, difference, open_tab
 
 # These put the canvases on a GPU that's drawn in software, however often it crashes.
 ON_GPU = ("--use-gl=angle", "--use-angle=swiftshader", "--enable-unsafe-swiftshader",
@@ -36,13 +36,12 @@ def expect_same_after_reset(tab, screen, meanwhile=lambda: None):
 
 
 def expect_her_under_the_mouse(tab, x, y):
-    tab.point_at(x, y)
+    tab.lead_to(x, y)
     tab.skip(4)
     tab.wait(0.25)
 
     # This looks for the yellow fruit on her head.
-    pool = tab.box(POOL)
-    fruit = pool._replace(x=x + 2, y=y - 26 * pool.width / 864, width=1, height=1)
+    fruit = Box(*tab.to_window(x + 2, y - 26), 1, 1)
     assert difference(tab.look(fruit)[0][0], (255, 196, 31)) < 20, "she isn't under the mouse"
 
 
@@ -69,7 +68,7 @@ with open_tab(*ON_GPU) as tab:
     tab.wait(0.25)
     expect_same_after_reset(tab, "paused")
     tab.click(".start")
-    expect_her_under_the_mouse(tab, 585, 453)
+    expect_her_under_the_mouse(tab, 560, 430)
     expect_same_after_reset(tab, "in play")
 
     # The mouse keeps off the pool, so that nobody steers.

@@ -2,7 +2,7 @@
 """The signs on the first screen, as they're drawn in the browser's own letters."""
 import math
 
-from support.chromium import POOL, Box, open_tab
+from support.chromium import Box, open_tab
 
 # Notes each tag that's drawn, and the last dot before it, which for a sign is the end of its line.
 WATCH_PEN = """{
@@ -44,12 +44,6 @@ def expect_apart(where, signs, others):
                 f"{where}: {words} or its line touches {name}"
 
 
-def start_button(tab):
-    pool, button = tab.box(POOL), tab.box(".start")
-    parts = (button.x - pool.x, button.y - pool.y, button.width, button.height)
-    return Box(*(part * 864 / pool.width for part in parts))
-
-
 with open_tab() as tab:
     tab.send("Page.addScriptToEvaluateOnNewDocument", source=WATCH_PEN)
     tab.send("Emulation.setScrollbarsHidden", hidden=True)
@@ -69,5 +63,5 @@ with open_tab() as tab:
             for window in (320, 256), (640, 256), (640, 360), (844, 390), (1280, 800):
                 tab.resize(*window)
                 signs, names = read_tags(tab)
-                expect_apart(f"{kind} {number} at {window}", signs,
-                             names | {"the start button": start_button(tab)})
+                button = {"the start button": tab.to_picture(tab.box(".start"))}
+                expect_apart(f"{kind} {number} at {window}", signs, names | button)

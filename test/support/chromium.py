@@ -14,6 +14,7 @@ import zlib
 from collections import namedtuple
 
 POOL = ".stage > canvas"
+PICTURE_WIDTH = 864
 Box = namedtuple("Box", "x y width height")
 
 # The page gets a frame only when a script asks, so its clock doesn't depend on the machine's speed.
@@ -149,6 +150,22 @@ class Tab:
 
     def point_at(self, x, y):
         self.send("Input.dispatchMouseEvent", type="mouseMoved", x=x, y=y)
+
+    def to_window(self, x, y):
+        """The pixel of the window that shows a place in the picture."""
+        pool = self.box(POOL)
+        scale = pool.width / PICTURE_WIDTH
+        return pool.x + x * scale, pool.y + y * scale
+
+    def to_picture(self, box):
+        """A box in the window, in the units of the picture."""
+        pool = self.box(POOL)
+        parts = (box.x - pool.x, box.y - pool.y, box.width, box.height)
+        return Box(*(part * PICTURE_WIDTH / pool.width for part in parts))
+
+    def lead_to(self, x, y):
+        """Moves the mouse to a place in the picture."""
+        self.point_at(*self.to_window(x, y))
 
     def click(self, selector):
         box = self.box(selector)
