@@ -3,16 +3,7 @@
 import math
 
 from support.chromium import Box, open_tab
-
-# Notes each tag that's drawn, and the last dot before it, which for a sign is the end of its line.
-WATCH_PEN = """{
-  const pen = CanvasRenderingContext2D.prototype, { roundRect, ellipse, fillText } = pen
-  let box, dot
-  window.tags = {}
-  pen.roundRect = function (...all) { box = all.slice(0, 4); roundRect.apply(this, all) }
-  pen.ellipse = function (...all) { dot = all.slice(0, 2); ellipse.apply(this, all) }
-  pen.fillText = function (...all) { tags[all[0]] = [box, dot]; fillText.apply(this, all) }
-}"""
+from support.drawing import drawn_in, watch_pen
 
 GREAT_VENTS = {"/?mountain=215": (102, 289), "/?spring=77": (117, 406), "/?spring=298": (710, 242)}
 
@@ -29,9 +20,8 @@ def line_of(box, tip):
 
 def read_tags(tab):
     """The signs, each with its tip, and the name tags, in the units of the picture."""
-    tab.run("tags = {}")
-    tab.wait(0.5)
-    tags = {words: (Box(*box), dot) for words, (box, dot) in tab.run("tags").items()}
+    drawn, _ = drawn_in(tab, 0.5)
+    tags = {tag.words: (tag.box, tag.dot) for tag in drawn}
     signs = {words: tags.pop(words) for words in ("Great vent", "Best seat", "You")}
     return signs, {words: box for words, (box, _) in tags.items()}
 
@@ -45,7 +35,7 @@ def expect_apart(where, signs, others):
 
 
 with open_tab() as tab:
-    tab.send("Page.addScriptToEvaluateOnNewDocument", source=WATCH_PEN)
+    watch_pen(tab)
     tab.send("Emulation.setScrollbarsHidden", hidden=True)
     tab.resize(390, 800)
     for address, vent in GREAT_VENTS.items():
