@@ -11,12 +11,15 @@ import ./pen { Pen, disc, ring, stroke, trace_polygon }
 
 // An elder's reach fades in as the youngster comes near it.
 pub fn paint_reaches(pen: Pen, round: Round) {
-  // The player judges what an elder can feel by her ring.
+  // The player judges what an elder can feel by her ring. So the rings go to the elders in turn,
+  // each with her own place and reach, and the youngster gets none.
   claim paint_reach.calls.size == round.troop.monkeys.size - 1
   claim before paint_reach(_, center, radius, boulders, _) {
-    identical(boulders, round.pool.boulders) and any elder in round.troop.monkeys {
-      identical(center, elder.position) and radius == elder.character.reach
-    }
+    who = paint_reach.calls.size + 1
+    who < round.troop.monkeys.size
+      and identical(center, round.troop.monkeys[who].position)
+      and radius == round.troop.monkeys[who].character.reach
+      and identical(boulders, round.pool.boulders)
   }
 
   pen.set_line_dash([2.0, 7.0])
