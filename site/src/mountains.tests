@@ -92,6 +92,7 @@ test "12 seconds in mountain spring 3 is a record, beside an old one of 40 in th
   tab.set_frame_rate(5)
   wait(70s)
   expect tab.texts(css("h2 b")) == ["12.0 s"] and tab.is_visible("Your best here yet")
+  expect tab.texts(css(".verdict")) == ["Warm to the shoulders. The next yuzu takes 30 s."]
 
   tab.reload()
   expect tile(tab, "Mountain", 3) == ("3 elders, 12.0 s", 1)

@@ -18,10 +18,7 @@ pub view Report() {
       <Yuzu count={award.yuzu_for(@score)}/>
       if game.is_new_record { <span class="record">"Your best here yet"</span> }
     </div>
-    <p class="verdict">
-      {verdict(@score)}
-      if award.next_goal(@score) is some(goal) { " The next yuzu takes {goal} s." }
-    </p>
+    <p class="verdict">{verdict(@score)}</p>
     <div class="row">
       <button on.click={game.restart()}><Icon name={icons.rotate_ccw}/>"Try again"</button>
       <button class="primary" on.click={game.visit_next()}>
@@ -32,7 +29,12 @@ pub view Report() {
   </section>
 }
 
-fn verdict(score: Int) -> Str {
+fn verdict(score: Int) -> Text {
+  goal = award.next_goal(score) else return praise(score)
+  "{praise(score)} The next yuzu takes {goal} s."
+}
+
+fn praise(score: Int) -> Str {
   if score == 0 { return "A cold evening for Mame." }
   match award.yuzu_for(score) {
     0 => "A taste of the good life."
@@ -40,6 +42,14 @@ fn verdict(score: Int) -> Str {
     2 => "Warm to the tips of her ears."
     else => "The elders never knew what happened."
   }
+}
+
+// These scores read 3.0, 15.1, 35.1 and 55.1 seconds.
+test verdict {
+  90   => "A taste of the good life. The next yuzu takes 10 s."
+  453  => "Warm to the shoulders. The next yuzu takes 30 s."
+  1053 => "Warm to the tips of her ears. The next yuzu takes 50 s."
+  1653 => "The elders never knew what happened."
 }
 
 pub view Yuzu(count: Size) {

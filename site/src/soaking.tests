@@ -7,7 +7,7 @@ import ./rules/shore { middle }
 import ./rules/soaks
 import ./rules/ticks { tick_seconds }
 import ./rules/vector { Vector }
-import ./sound { Chimes }
+import ./sound { Chimes, Silence }
 
 with test_tabs
 
@@ -72,6 +72,7 @@ test "F soaks to an ordinary report, whatever the pointer and keys do, and saves
   tab.key_down("down")
   expect reported_time(tab) == "78.6 s"
   expect tab.is_visible(role(:img, "3 of 3 yuzu")) and tab.is_visible("Your best here yet")
+  expect tab.texts(css(".verdict")) == ["The elders never knew what happened."]
   expect tab.is_visible(role(:img, "A heat map of the round. The best seat averaged 40.3 °C."))
   expect tab.attribute(css(".youngster rect"), "x") == "340"
   expect tab.attribute(css(".youngster rect"), "width") == "2360"
@@ -268,12 +269,6 @@ test "a tap at the edge of the seat starts no soak while the mouse's button is b
   tab.finger_down(css(".stage"), tap.x - stage.x, tap.y - stage.y)
   tab.finger_up()
   expect runs_at_usual_speed(tab) and is_offered(tab)
-}
-
-data Silence {}
-
-Silence is Chimes {
-  fn ring(self, _tune: [Int], _loudness: F64) {}
 }
 
 test "a soak rings only the report's chime, though the seat changes hands"

@@ -85,6 +85,17 @@ test "saved records show on their own springs, and damaged ones are ignored" {
   expect tab.texts(css(".spring")) == ["Valley 1"]
 }
 
+test "an impossible score hides every record of its own kind, and none of the other's" {
+  set_time_limit(120s)
+  tab = open("/?mountain=1")
+  tab.store(:local, "records", `{"best_scores":[[1,600]]}`)
+  tab.store(:local, "mountain_records", `{"best_scores":[[1,1500],[3,2701]]}`)
+  tab.reload()
+  expect tab.texts(css(".spring")) == ["Mountain 1"] and tab.count(css(".spring small")) == 0
+  tab.visit("/?spring=1")
+  expect tab.texts(css(".spring small")) == ["best 20.0 s"]
+}
+
 test "the chooser opens on the kind in play, and has tiles, a number and a surprise for each" {
   set_time_limit(120s)
   (from, kind, name) =
