@@ -14,7 +14,7 @@ test "the water is painted in the color of its warmth" {
   set_time_limit(120s)
   tab = open("/")
   model = Round(1)
-  for place in [middle + Vector { x: 90.0 }, model.pool.vents[0].place + Vector { y: 45.0 }] {
+  for place in [middle + Vector { x: 90.0 }, model.pool.great_vent() + Vector { y: 45.0 }] {
     cell = grid.cell_at(place)
     (expected, seen) = (ramp.color_of(model.water.at(cell)), color_at(tab, cell.center()))
     expect (Int(seen.r) - expected.red).abs() < 12 and (Int(seen.b) - expected.blue).abs() < 12
@@ -104,9 +104,9 @@ test "a glide from the vent leaves a hot ribbon, and frees the best seat for her
     (tab.bounding_box(css(".thermometer")), tab.bounding_box(css(".thermometer span")))
   expect (34.0 + 10.0 * (mark.x + mark.width / 2.0 - scale.x) / scale.width).is_near(degrees, 0.2)
   expect gauge(tab, "score") == "0.0 s"
-  point_at(tab, Pool(1).seats[0])
+  point_at(tab, Pool(1).seat_by_great_vent())
   wait(4s)
-  expect shows_youngster_at(tab, Pool(1).seats[0]) and browsing.is_in_best_seat(tab)
+  expect shows_youngster_at(tab, Pool(1).seat_by_great_vent()) and browsing.is_in_best_seat(tab)
   expect tab.texts(css(".doing"))[2] == "best seat" and tab.has_text(css(".holder"), "Mame")
 }
 

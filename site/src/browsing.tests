@@ -112,7 +112,7 @@ pub fn glide(tab: BrowserTab, from: Vector, to: Vector) {
 
 // Fills her wake at the great vent, and glides up to the best seat. Returns where the glide ends.
 pub fn bring_heat_to_best_seat(tab: BrowserTab, spring: Pool, filling_time: Duration) -> Vector {
-  (vent, seat) = (spring.vents[0].place, spring.seats[0])
+  (vent, seat) = (spring.great_vent(), spring.seat_by_great_vent())
   doorstep = seat + (middle - seat).with_length(60.0)
   point_at(tab, vent)
   wait(filling_time)
@@ -123,13 +123,13 @@ pub fn bring_heat_to_best_seat(tab: BrowserTab, spring: Pool, filling_time: Dura
 // Leads the top elder out of the best seat, and across the pool.
 pub fn lure(tab: BrowserTab, spring: Pool) {
   doorstep = bring_heat_to_best_seat(tab, spring, 3s)
-  glide(tab, doorstep, middle + (middle - spring.seats[0]) * 0.3)
+  glide(tab, doorstep, middle + (middle - spring.seat_by_great_vent()) * 0.3)
 }
 
 // Plays from the first screen until she's in the best seat.
 pub fn take_best_seat(tab: BrowserTab, spring: Pool) {
   tab.click("Start paddling")
   lure(tab, spring)
-  point_at(tab, spring.seats[0])
+  point_at(tab, spring.seat_by_great_vent())
   expect becomes_true(5s, () => is_in_best_seat(tab))
 }

@@ -23,7 +23,6 @@ pub var phase = Phase.ready
 // Warming a spring up takes a moment, so the round is kept as it begins, for another try.
 pub var untouched = round_in_address()
 pub var round = @untouched
-pub live best_seat = @untouched.pool.seats[@untouched.best_seat]
 
 // Each kind has a slot of its own. The valley's is the one from before there were two kinds.
 live valley_records = storage.slot("records", Records())
@@ -38,7 +37,7 @@ pub var is_soaking = false
 
 // Whether the player is leading her, with the round at its usual speed.
 pub live is_steering = @phase == :playing and not @is_soaking
-pub live can_soak = @is_steering and @round.holder() == 0
+pub live can_soak = @is_steering and @round.youngster_has_best_seat()
 
 pub fn play() {
   if @phase is not (:ready | :paused) { return }

@@ -8,7 +8,7 @@ pub view Gauges() {
   live wake = game.round.water.wake
 
   <dl id="gauges" class="gauges">
-    <div class="score" class.counting={game.round.holder() == 0}>
+    <div class="score" class.counting={game.round.youngster_has_best_seat()}>
       <dt>"In the best seat"</dt>
       <dd>{wording.seconds(game.round.score())}</dd>
     </div>

@@ -63,7 +63,7 @@ test "the hint speaks of the snowmelt when she takes a hot wake into it" {
   spring = Pool(4, kind: :mountain)
   tab = open("/?mountain=4")
   tab.click("Start paddling")
-  point_at(tab, spring.vents[0].place)
+  point_at(tab, spring.great_vent())
   wait(4s)
   expect not tab.has_text(css(".hint"), "snowmelt")
   point_at(tab, (spring.streams[0].mouth + spring.streams[0].tip * 3.0) / 4.0)
@@ -85,7 +85,7 @@ test "12 seconds in mountain spring 3 is a record, beside an old one of 40 in th
   doorstep = browsing.bring_heat_to_best_seat(tab, spring, 4s)
   glide(tab, doorstep, bend)
   glide(tab, bend, end)
-  point_at(tab, spring.seats[0])
+  point_at(tab, spring.seat_by_great_vent())
   tab.set_frame_rate(15)
   expect test_tabs.becomes_true(20s, () => browsing.gauge(tab, "score") == "12.0 s")
   point_at(tab, middle)

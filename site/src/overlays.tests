@@ -42,7 +42,7 @@ fn widened(box: BoundingBox, by: F64) -> BoundingBox {
 test "each button is in view and off the hint, and a finger's is well away from the best seat" {
   set_time_limit(10m)
   number = each(springs)
-  seat = Pool(number).seats[0]
+  seat = Pool(number).seat_by_great_vent()
   tab = open("/?spring={number}", has_touch_screen: true)
   browsing.take_best_seat(tab, Pool(number))
   expect tab.count(css(".soak")) == 1
@@ -90,9 +90,9 @@ test "at 640 by 360 the hint can be read, and is off the best seat and its sitte
   tab = open(address, width: 640, height: 360, has_touch_screen: true)
   tab.tap("Start paddling")
   expect tab.is_visible("Swim over the great vent to fill her wake with heat.")
-  expect is_in_window(tab, css(".hint"), 640, 360) and is_hint_clear_of(tab, spring.seats[0])
+  expect is_in_window(tab, css(".hint"), 640, 360) and is_hint_clear_of(tab, spring.seat_by_great_vent())
   lure_to_longest_hint(tab, spring)
-  expect is_in_window(tab, css(".hint"), 640, 360) and is_hint_clear_of(tab, spring.seats[0])
+  expect is_in_window(tab, css(".hint"), 640, 360) and is_hint_clear_of(tab, spring.seat_by_great_vent())
 }
 
 fn lure_to_longest_hint(tab: BrowserTab, spring: Pool) {
@@ -115,10 +115,10 @@ test "in any window, the longest hint is in view, and off the best seat and the 
   tab = open(address, has_touch_screen: true)
   tab.tap("Start paddling")
   lure_to_longest_hint(tab, spring)
-  button = bank.button_place(spring, spring.seats[0])
+  button = bank.button_place(spring, spring.seat_by_great_vent())
   for (width, height) in windows {
     carry_on_in(tab, width, height)
-    expect is_hint_clear_of(tab, spring.seats[0]) and is_hint_in_view(tab, width, height)
+    expect is_hint_clear_of(tab, spring.seat_by_great_vent()) and is_hint_in_view(tab, width, height)
     expect not tab.bounding_box(css(".hint")).overlaps(box_around(tab, button, bank.button_radius))
   }
 }

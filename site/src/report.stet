@@ -3,7 +3,7 @@ import icons { Icon }
 import ./game
 import ./ladder { Portrait }
 import ./rules/award
-import ./rules/round { round_ticks }
+import ./rules/round { round_ticks, youngster_index }
 import ./rules/warmth { vent_warmth }
 import ./wording
 
@@ -65,7 +65,7 @@ view Timeline() {
   <h3>"Who had it, and when"</h3>
   <ul class="timeline">
     for who, it in reverse game.round.troop.monkeys key it.character {
-      <li class.youngster={who == 0}>
+      <li class.youngster={who == youngster_index}>
         <Portrait character={it.character}/>
         <span class="name">{it.character.title}</span>
         <svg viewBox="0 0 {round_ticks} 1" preserveAspectRatio="none" aria-hidden="true">

@@ -15,7 +15,7 @@ test "a round with nobody steering ends with the same times and heat map as the 
   var model = Round(1), seat_total = 0
   while not model.is_over() {
     model.advance(none)
-    seat_total += model.water.at(grid.cell_at(model.pool.seats[0]))
+    seat_total += model.water.at(grid.cell_at(model.best_seat_place()))
   }
 
   tab = start()
@@ -53,7 +53,7 @@ test "her time in the seat is counted, drawn on the timeline, and kept as a reco
   set_time_limit(5m)
   tab = start()
   browsing.lure(tab, Pool(1))
-  point_at(tab, Pool(1).seats[0])
+  point_at(tab, Pool(1).seat_by_great_vent())
   wait(4s)
   early = tenths(gauge(tab, "score"))
   elapsed_seconds = 30 - (gauge(tab, "clock").strip_prefix("1:")?.to_int() else 0)
@@ -85,7 +85,7 @@ test "a round that falls short of another tab's record isn't called her best, an
   set_time_limit(5m)
   tab = start()
   browsing.lure(tab, Pool(1))
-  point_at(tab, Pool(1).seats[0])
+  point_at(tab, Pool(1).seat_by_great_vent())
   wait(4s)
 
   // This tab hasn't heard of the record yet when its round ends.

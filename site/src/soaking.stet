@@ -9,16 +9,17 @@ import ./rules/swimming { staying_distance }
 
 pub live is_on_bank = game.can_soak and not controls.is_touching
 
-live button_place = bank.button_place(game.untouched.pool, game.best_seat)
+live seat_place = game.untouched.best_seat_place()
+live button_place = bank.button_place(game.untouched.pool, @seat_place)
 
 pub fn is_reaching_for_button(event: PointerEvent) -> Bool {
   @is_on_bank
     and not event.touch
-    and bank.is_on_way(controls.place_of(event), game.best_seat, @button_place)
+    and bank.is_on_way(controls.place_of(event), @seat_place, @button_place)
 }
 
 fn is_at_seat(event: PointerEvent) -> Bool {
-  controls.place_of(event).distance_to(game.best_seat) <= staying_distance
+  controls.place_of(event).distance_to(@seat_place) <= staying_distance
 }
 
 pub view BankButton() {
@@ -44,7 +45,7 @@ pub view BankButton() {
 pub view FingerButton() {
   <button
     class="primary soak"
-    class.left={game.best_seat.x > grid.width / 2.0}
+    class.left={@seat_place.x > grid.width / 2.0}
     on.click={game.soak()}
   >
     <Icon name={icons.fast_forward}/>"Soak to the end"

@@ -65,7 +65,7 @@ test "F soaks to an ordinary report, whatever the pointer and keys do, and saves
   set_time_limit(10m)
   tab = at_tick_600_of_mountain_2()
   tab.press("f")
-  point_at(tab, middle * 2.0 - Pool(2, kind: :mountain).seats[0])
+  point_at(tab, middle * 2.0 - Pool(2, kind: :mountain).seat_by_great_vent())
   wait(1s)
   expect gauge(tab, "clock") == "1:06" and tab.is_visible("Soaking to the end…")
   expect not is_offered(tab)
@@ -191,7 +191,7 @@ fn reach_for_button(tab: BrowserTab, seat: Vector) {
 test "a mouse goes from the seat to the button without leading her off, and a click soaks" {
   set_time_limit(10m)
   tab = at_tick_600_of_mountain_2()
-  reach_for_button(tab, Pool(2, kind: :mountain).seats[0])
+  reach_for_button(tab, Pool(2, kind: :mountain).seat_by_great_vent())
   tab.pointer_down()
   tab.pointer_up()
   expect reported_time(tab) == "78.6 s" and tab.count(css(".youngster rect")) == 1
@@ -200,7 +200,7 @@ test "a mouse goes from the seat to the button without leading her off, and a cl
 test "in a small window too, the mouse can reach the button, and any other way leads her off" {
   set_time_limit(5m)
   (width, height) = each((390, 800), (844, 390))
-  seat = Pool(1).seats[0]
+  seat = Pool(1).seat_by_great_vent()
   tab = open("/")
   tab.resize(width, height)
   take_best_seat(tab, Pool(1))
@@ -219,7 +219,7 @@ test "a finger's button is in view and off the pool, so that taps at the seat st
   browsing.lure(tab, Pool(1))
 
   // The finger is still down when she sits and the button appears.
-  seat = browsing.on_screen(tab, Pool(1).seats[0])
+  seat = browsing.on_screen(tab, Pool(1).seat_by_great_vent())
   tab.finger_down(canvas(), seat.x, seat.y)
   expect becomes_true(5s, () => is_offered(tab))
   tab.finger_up()
@@ -237,7 +237,7 @@ test "a finger's button is in view and off the pool, so that taps at the seat st
 test "in a small touch window, taps at and around the best seat start no soak" {
   set_time_limit(5m)
   height = each(340, 372)
-  seat = Pool(3).seats[0]
+  seat = Pool(3).seat_by_great_vent()
   tab = open("/?spring=3", width: 360, height: height, has_touch_screen: true)
   tab.tap("Start paddling")
   browsing.lure(tab, Pool(3))
@@ -259,7 +259,7 @@ test "in a small touch window, taps at and around the best seat start no soak" {
 
 test "a tap at the edge of the seat starts no soak while the mouse's button is beside it" {
   set_time_limit(5m)
-  seat = Pool(1).seats[0]
+  seat = Pool(1).seat_by_great_vent()
   tab = open("/", width: 320, height: 256, has_touch_screen: true)
   take_best_seat(tab, Pool(1))
 

@@ -2,6 +2,7 @@
 import browser
 import storage
 import ./game
+import ./rules/round
 import ./rules/ticks { ticks_a_second }
 
 // A pentatonic scale, in hertz.
@@ -24,9 +25,9 @@ task announce_holder {
     previous = holder
     holder = game.round.holder()
     match (previous, holder) {
-      (_, some(0)) => play([3, 5, 8], 0.12)
-      (some(0), some(_)) => play([2, 0], 0.14)
-      (some(_), none) if previous != 0 => play([6], 0.07)
+      (_, some(round.youngster_index)) => play([3, 5, 8], 0.12)
+      (some(round.youngster_index), some(_)) => play([2, 0], 0.14)
+      (some(_), none) if previous != round.youngster_index => play([6], 0.07)
       else => continue
     }
   }

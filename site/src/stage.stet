@@ -66,11 +66,11 @@ fn hint() -> Hint {
 }
 
 // Over the picture, the hint keeps to the half that the best seat and its button aren't in.
-fn is_hint_low() -> Bool { game.best_seat.y < grid.height / 2.0 }
+fn is_hint_low() -> Bool { game.untouched.best_seat_place().y < grid.height / 2.0 }
 
 // The button keeps to the half of the pool that the signs aren't in.
 fn has_signs_below() -> Bool {
-  (game.round.pool.vents[0].place.y + game.best_seat.y) / 2.0 > shore.middle.y
+  (game.round.pool.great_vent().y + game.untouched.best_seat_place().y) / 2.0 > shore.middle.y
 }
 
 fn description() -> Text {

@@ -18,7 +18,7 @@ pub fn paint_seats(pen: Pen, round: Round, time: F64) {
     stroke(pen, "rgb(225 240 255 / 0.3)", 1.0)
   }
 
-  best = round.pool.seats[round.best_seat]
+  best = round.best_seat_place()
   pen.begin_path()
   pen.ellipse(best.x, best.y + 8.0, 41.0, 30.0, 0, 0, tau)
   stroke(pen, "rgb(80 30 20 / 0.35)", 6.0)
@@ -53,8 +53,8 @@ fn paint_vent(pen: Pen, vent: Vent, vigor: F64, time: F64) {
 
 // It stands on the rocks beside the best seat, on the side away from the vent.
 pub fn paint_lantern(pen: Pen, round: Round, time: F64) {
-  seat = round.pool.seats[round.best_seat]
-  downstream = (seat - round.pool.vents[0].place).with_length(42.0)
+  seat = round.best_seat_place()
+  downstream = (seat - round.pool.great_vent()).with_length(42.0)
   foot = round.pool.shore.confine(shore.middle + (seat + downstream - shore.middle) * 2.0, 1.06)
   pen.save()
   pen.translate(foot.x, max(foot.y + 16.0, 66.0))

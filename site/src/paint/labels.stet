@@ -24,8 +24,8 @@ pub data Tableau { best_seat: Vector, great_vent: Vector, monkeys: List<Monkey> 
 
 pub fn Tableau.new(round: Round) -> Tableau {
   Tableau {
-    best_seat: round.pool.seats[round.best_seat],
-    great_vent: round.pool.vents[0].place,
+    best_seat: round.best_seat_place(),
+    great_vent: round.pool.great_vent(),
     monkeys: round.troop.monkeys,
   }
 }

@@ -32,7 +32,7 @@ fn name_tags(round: Round, size: F64, breadth: F64) -> List<Area> {
       half: Vector { x: breadth * F64(elder.character.title.size + 2) / 2.0 + 0.6, y: 0.75 } * size,
     }
 
-    if gap_to(below, round.pool.vents[0].place) > 16.0 { below } else { placed[i] }
+    if gap_to(below, round.pool.great_vent()) > 16.0 { below } else { placed[i] }
   })
 }
 
@@ -151,8 +151,8 @@ fn crowded_tableau(spring: Pool) -> Tableau {
   })
 
   Tableau {
-    best_seat: spring.seats[0],
-    great_vent: spring.vents[0].place,
+    best_seat: spring.seat_by_great_vent(),
+    great_vent: spring.great_vent(),
     monkeys: [Monkey { character: cast.youngster, rank: 1, position: shore.middle }] + elders,
   }
 }
@@ -162,7 +162,7 @@ fn crowded_tableau(spring: Pool) -> Tableau {
 fn start_button(spring: Pool, pixels: F64) -> Area {
   pixel = 864.0 / pixels
   half = Vector { x: 99.0, y: 27.0 } * pixel
-  (x, y) = match (spring.kind, (spring.vents[0].place.y + spring.seats[0].y) / 2.0 > 366.0) {
+  (x, y) = match (spring.kind, (spring.great_vent().y + spring.seat_by_great_vent().y) / 2.0 > 366.0) {
     (:valley, false) => (432.0, 432.0 + 33.0 * pixel)
     (:valley, true) => (432.0, 302.4 - 23.0 * pixel)
     (:mountain, false) => (109.0 * pixel, 720.0 - 37.0 * pixel)
@@ -197,7 +197,7 @@ fn is_gold_at(tab: BrowserTab, place: Vector) -> Bool { hex_at(tab, place) == go
 
 // The ring round the best seat is gold too, and runs behind its sitter's tag.
 fn is_on_gold_ring(round: Round, place: Vector) -> Bool {
-  offset = place - round.pool.seats[round.best_seat]
+  offset = place - round.best_seat_place()
   Vector { x: offset.x / 41.0, y: (offset.y - 8.0) / 30.0 }.length().is_near(1.0, 0.07)
 }
 
@@ -241,13 +241,13 @@ test "the great vent is signed whenever the hint names it, and in play only then
   expect tab.has_text(css(".hint"), "great vent") and shows(tab, signs.vent)
   expect not shows(tab, signs.seat)
 
-  browsing.point_at(tab, round.pool.vents[0].place)
+  browsing.point_at(tab, round.pool.great_vent())
   expect test_tabs.becomes_true(4s, () => not tab.has_text(css(".hint"), "great vent"))
   wait(200ms)
   expect not shows(tab, signs.vent)
 
   // She splashes her heat away.
-  browsing.point_at(tab, shore.middle * 2.0 - round.pool.vents[0].place)
+  browsing.point_at(tab, shore.middle * 2.0 - round.pool.great_vent())
   wait(2s)
   expect tab.has_text(css(".hint"), "great vent") and shows(tab, signs.vent)
 }

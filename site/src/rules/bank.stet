@@ -23,7 +23,7 @@ pub fn button_place(pool: Pool, seat: Vector) -> Vector {
 fn has_room(pool: Pool, place: Vector) -> Bool {
   button_radius <= place.x <= grid.width - button_radius
     and button_radius <= place.y <= grid.height - button_radius
-    and place.distance_to(pool.vents[0].place) >= button_radius + vent_room
+    and place.distance_to(pool.great_vent()) >= button_radius + vent_room
 }
 
 // Whether a mouse has left the seat's circle, but is on a straight line from it to the button.

@@ -5,9 +5,9 @@ test "in every spring the button is in the picture, off the swimming water, and 
   kind = each(Kind.all)
   for number in 1..=last_spring {
     spring = Pool(number, kind: kind)
-    place = button_place(spring, spring.seats[0])
+    place = button_place(spring, spring.seat_by_great_vent())
     expect 39.2 <= place.x <= 864.0 - 39.2 and 39.2 <= place.y <= 720.0 - 39.2
-    expect place.distance_to(spring.seats[0]).is_near(78.4, 0.001)
+    expect place.distance_to(spring.seat_by_great_vent()).is_near(78.4, 0.001)
     expect spring.shore.extent(place) > pool.swimming_extent
   }
 }
@@ -22,7 +22,7 @@ test "no straight line from where the mouse keeps her seated to any of the butto
   to: (u16, u8),
 ) {
   spring = Pool(number)
-  (seat, button) = (spring.seats[0], button_place(spring, spring.seats[0]))
+  (seat, button) = (spring.seat_by_great_vent(), button_place(spring, spring.seat_by_great_vent()))
   (start, end) = (within_circle(seat, from.0, from.1), within_circle(button, to.0, to.1))
   for step in 0..=100 {
     mouse = start + (end - start) * (F64(step) / 100.0)

@@ -1,6 +1,6 @@
 // What a new player should try next.
 import ./cast { Character }
-import ./round { Round }
+import ./round { Round, youngster_index }
 import ./ticks { ticks_a_second }
 import ./troop { Monkey }
 
@@ -33,16 +33,19 @@ pub fn hint(round: Round) -> Hint {
   if round.chill() > 0.0 and round.water.wake >= empty_wake { return :snowmelt }
 
   rival = top_rival(round)
+  if round.youngster_has_best_seat() {
+    return if rival is some(elder) { :beware(elder.character) } else { :enjoy }
+  }
+
   match round.holder() {
-    some(0) => if rival is some(elder) { :beware(elder.character) } else { :enjoy }
     some(holder) => {
       elder = round.troop.monkeys[holder].character
       if had_seat_lately(round) { return :turned_out(elder) }
       if round.water.wake < tempting_wake { :fill_wake } else { :pass_by(elder) }
     }
     none => {
-      seat = round.pool.seats[round.best_seat]
-      is_open = round.youngster().may_sit(round.best_seat, seat, round.troop.seniors_of(0))
+      elders = round.troop.seniors_of(youngster_index)
+      is_open = round.youngster().may_sit(round.best_seat, round.best_seat_place(), elders)
       if rival is some(elder) and (round.water.wake > spent_wake or not is_open) {
         return match round.pool.kind {
           :valley => :lead_away(elder.character)
@@ -57,12 +60,12 @@ pub fn hint(round: Round) -> Hint {
 
 // Advice is no use during a soak, and would change too fast to read.
 pub fn soaking_hint(round: Round) -> Hint {
-  if round.holder() == 0 { :soaking } else { :soaking_unseated }
+  if round.youngster_has_best_seat() { :soaking } else { :soaking_unseated }
 }
 
 // The highest elder who is swimming near the best seat.
 fn top_rival(round: Round) -> Monkey? {
-  seat = round.pool.seats[round.best_seat]
+  seat = round.best_seat_place()
   round.troop.monkeys[1..].last_where(elder => {
     elder.seat is none and elder.position.distance_to(seat) < threatening_distance
   })
@@ -72,7 +75,8 @@ fn top_rival(round: Round) -> Monkey? {
 fn had_seat_lately(round: Round) -> Bool {
   entries = round.diary.entries
   any tick in max(entries.size - 2 * ticks_a_second, 1)..entries.size {
-    entries[tick - 1].holder == 0 and (entries[tick].holder else 0) > 0
+    (before, after) = (entries[tick - 1].holder, entries[tick].holder)
+    before == youngster_index and after is some(next) and next != youngster_index
   }
 }
 

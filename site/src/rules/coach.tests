@@ -4,7 +4,7 @@ import ./shore { middle }
 test "following the hints wins the seat, until an elder comes back for it" {
   set_time_limit(120s)
   var round = Round(1)
-  (vent, seat) = (round.pool.vents[0].place, round.pool.seats[0])
+  (vent, seat) = (round.pool.great_vent(), round.best_seat_place())
   expect hint(round) == :fill_wake
   swim_to(edit round, vent, 120.0)
   hold(edit round, vent, 20)
@@ -16,7 +16,7 @@ test "following the hints wins the seat, until an elder comes back for it" {
   dash_to_best_seat(edit round)
 
   var later = List<Hint>()
-  while round.holder() == 0 and not round.is_over() {
+  while round.youngster_has_best_seat() and not round.is_over() {
     round.advance(seat)
     if later.last() != hint(round) { later.push(hint(round)) }
   }

@@ -2,9 +2,9 @@ import ./shore
 
 test "the current runs from the great vent toward the seat beside it" (number: pool.SpringNumber) {
   spring = Pool(number)
-  vent = spring.vents[0].place
+  vent = spring.great_vent()
   flow = Currents(spring).velocity(grid.cell_at(vent))
-  toward_seat = (spring.seats[0] - vent).with_length(1.0)
+  toward_seat = (spring.seat_by_great_vent() - vent).with_length(1.0)
   expect flow.x * toward_seat.x + flow.y * toward_seat.y > 0.8 * flow.length() > 10.0
 }
 

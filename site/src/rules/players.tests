@@ -26,7 +26,7 @@ pub fn hold(edit round: Round, place: Vector, ticks: Int, note: fn(Vector) = ign
 
 // Fills her wake at the great vent, passes the best seat, and swims across the pool.
 pub fn lure(edit round: Round, lead: F64) {
-  (vent, seat) = (round.pool.vents[0].place, round.pool.seats[round.best_seat])
+  (vent, seat) = (round.pool.great_vent(), round.best_seat_place())
   swim_to(edit round, vent, 120.0)
   hold(edit round, vent, 20)
   swim_to(edit round, seat + (shore.middle - seat).with_length(60.0), min(lead, 200.0))
@@ -40,27 +40,27 @@ pub fn leaning_on(round: Round, seat: Int) -> Vector {
 }
 
 pub fn dash_to_best_seat(edit round: Round, note: fn(Vector) = ignore) {
-  seat = round.pool.seats[round.best_seat]
+  seat = round.best_seat_place()
   hold(edit round, seat, 75, note: note)
 }
 
 // Plays a whole round as someone would who watches the elders, and waits for them to keep up. She
 // leads them straight across the pool.
 pub fn play_attentively(edit round: Round, note: fn(Vector) = ignore) {
-  seat = round.pool.seats[round.best_seat]
+  seat = round.best_seat_place()
   play_route(edit round, [shore.middle + (shore.middle - seat) * 0.7], note: note)
 }
 
 // The same, but from the best seat she leads them to each of these places in turn.
 pub fn play_route(edit round: Round, route: [Vector], note: fn(Vector) = ignore) {
-  (vent, seat) = (round.pool.vents[0].place, round.pool.seats[round.best_seat])
+  (vent, seat) = (round.pool.great_vent(), round.best_seat_place())
   while not round.is_over() {
     swim_to(edit round, vent, 120.0, note: note)
     hold(edit round, vent, 25, note: note)
     swim_to(edit round, seat + (shore.middle - seat).with_length(60.0), 34.0, note: note)
     for place in route { lead_elders_to(edit round, place, note) }
     if round.holder() is none { dash_to_best_seat(edit round, note: note) }
-    while round.holder() == 0 and not round.is_over() { steer(edit round, seat, note) }
+    while round.youngster_has_best_seat() and not round.is_over() { steer(edit round, seat, note) }
   }
 }
 
@@ -86,7 +86,7 @@ pub fn play_wildly(edit round: Round, seed: Int, watch: fn(Round)) {
     for _ in 0..90 {
       here = round.youngster().position
       round.advance(match whim {
-        0 => some(round.pool.vents[0].place)
+        0 => some(round.pool.great_vent())
         1 => here + (place - here).at_most(50.0)
         2 => place
         3 => round.troop.monkeys[elder].position

@@ -39,8 +39,8 @@ pub fn Vent.vigor(self, seconds: F64) -> F64 {
   }
 }
 
-// `turning` is 1 if the water circles clockwise, and -1 if not. The elders are listed from the
-// lowest rank up.
+// `turning` is 1 if the water circles clockwise, and -1 if not. The great vent and its seat come
+// first in their lists, and the elders are listed from the lowest rank up.
 pub data Pool {
   kind: Kind,
   number: SpringNumber,
@@ -122,6 +122,12 @@ pub table elder_count(number: SpringNumber) -> Size {
   4..=6 => 4
   else  => 4 + number % 3
 }
+
+pub fn Pool.great_vent(self) -> Vector { @vents[0].place }
+
+// The great vent's plume makes this seat the warmest, so a round finds it to be the best seat. It's
+// for when there's no round yet to ask.
+pub fn Pool.seat_by_great_vent(self) -> Vector { @seats[0] }
 
 pub fn Pool.seat_near(self, place: Vector, distance: F64) -> Int? {
   @seats.find_where(seat => place.distance_to(seat) <= distance)

@@ -9,6 +9,8 @@ test "spring 42 is as it was released" {
   pool = Pool(42)
   expect pool.elders == [:kenta, :taro, :hana, :ume] and pool.turning == -1.0
   expect pool.vents.map(vent => rounded(vent.place)) == [(231, 163), (766, 368), (395, 625)]
+  expect (rounded(pool.great_vent()), rounded(pool.seat_by_great_vent()))
+    == ((231, 163), (168, 224))
   expect pool.seats.map(rounded) == [
     (168, 224), (290, 134), (466, 107), (610, 156), (724, 290), (759, 446), (638, 542), (480, 609),
     (317, 618), (178, 535), (132, 400),

@@ -78,8 +78,8 @@ test "each spring can earn a yuzu, and the straight route earns under half as mu
 test "the good route bends toward the great vent in some springs, and away from it in others" {
   toward_vent = solutions.count(solution => {
     spring = Pool(solution.number, kind: :mountain)
-    aside = (spring.seats[0] - middle).turned()
-    (place(solution.bend) - middle).dot(aside) * (spring.vents[0].place - middle).dot(aside) > 0.0
+    aside = (spring.seat_by_great_vent() - middle).turned()
+    (place(solution.bend) - middle).dot(aside) * (spring.great_vent() - middle).dot(aside) > 0.0
   })
 
   expect 8 <= toward_vent <= 16

@@ -34,8 +34,11 @@ const ticks_between_seeps = 10
 // Once she's round a boulder, she takes this long to get back on course.
 const straightening_ticks = 15
 
-// The youngster is the troop's first monkey. `churn` is that of her latest strokes, and
-// `detour_ticks` counts down from when a boulder last turned her.
+// A monkey goes by her index in the troop, and the youngster is the first.
+pub const youngster_index = 0
+
+// `best_seat` is an index into the pool's seats. `churn` is that of the youngster's latest strokes,
+// and `detour_ticks` counts down from when a boulder last turned her.
 pub type Round {
   pub readonly pool: Pool,
   pub readonly water: Water,
@@ -99,10 +102,15 @@ fn Round.seat_troop(edit self) {
   }
 }
 
-pub fn Round.youngster(self) -> Monkey { @troop.monkeys[0] }
+pub fn Round.youngster(self) -> Monkey { @troop.monkeys[youngster_index] }
+pub fn Round.best_seat_place(self) -> Vector { @pool.seats[@best_seat] }
+
+// The index of the monkey who's in the best seat.
 pub fn Round.holder(self) -> Int? { @troop.sitter(@best_seat) }
+
+pub fn Round.youngster_has_best_seat(self) -> Bool { @holder() == youngster_index }
 pub fn Round.is_gliding(self) -> Bool { @churn < 0.08 }
-pub fn Round.score(self) -> Size { @diary.ticks_in_best_seat(0) }
+pub fn Round.score(self) -> Size { @diary.ticks_in_best_seat(youngster_index) }
 
 // How icy the snowmelt is where the youngster is.
 pub fn Round.chill(self) -> F64 { snowmelt.chill_at(@pool.streams, @youngster().position) }
@@ -224,12 +232,12 @@ fn Round.paddle(edit self, aim: Vector?) {
   }
 
   last_velocity = @youngster().velocity
-  elders = @troop.seniors_of(0)
+  elders = @troop.seniors_of(youngster_index)
   current = @currents.velocity(grid.cell_at(@youngster().position))
   move = swimming.youngster_move(@youngster(), elders, aim, @pool, @water, current)
   is_on_detour = swimming.is_on_detour(@youngster(), aim, @pool.boulders)
   @detour_ticks = if is_on_detour { straightening_ticks } else { max(@detour_ticks - 1, 0) }
-  @troop.make(0, move, boulders: @pool.boulders)
+  @troop.make(youngster_index, move, boulders: @pool.boulders)
   youngster = @youngster()
   roughness = if @detour_ticks > 0 {
     swimming.detour_churn(youngster.velocity)
@@ -254,7 +262,7 @@ fn Round.move_water(edit self) {
   }
 
   if @tick % ticks_between_seeps == 0 {
-    @water.feed(@pool.vents[0].place, seep_radius, seep_strength)
+    @water.feed(@pool.great_vent(), seep_radius, seep_strength)
   }
 
   @tick += 1

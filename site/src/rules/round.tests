@@ -55,8 +55,8 @@ test "a slow ribbon lures him off, the youngster takes the seat, and an elder ta
   lure(edit round, 38.0)
   expect round.holder() is none
   dash_to_best_seat(edit round)
-  expect round.holder() == 0
-  while round.holder() == 0 and not round.is_over() { round.advance(none) }
+  expect round.youngster_has_best_seat()
+  while round.youngster_has_best_seat() and not round.is_over() { round.advance(none) }
   expect (round.holder() else 0) > 0 and round.youngster().seat is none
 }
 
@@ -71,14 +71,14 @@ test "the same route at a sprint lures nobody away" {
 test "leaning on the top elder with a hot wake doesn't get her the seat from under him" {
   set_time_limit(120s)
   var round = Round(1), has_got_up = false
-  vent = round.pool.vents[0].place
+  vent = round.pool.great_vent()
   players.swim_to(edit round, vent, 120.0)
   hold(edit round, vent, 25)
   for _ in 0..5 * ticks_a_second {
     was_his = round.holder() == top_elder(round)
     round.advance(players.leaning_on(round, round.best_seat))
     if round.holder() != top_elder(round) { has_got_up = true }
-    if was_his { expect round.holder() != 0 }
+    if was_his { expect not round.youngster_has_best_seat() }
   }
 
   expect has_got_up
@@ -89,8 +89,8 @@ test "whoever she leans on, no seat passes straight from a monkey to her junior"
   number = each(4, 13, 9998)
   var round = Round(number), rng = random.new(number), seats_left = 0
   while not round.is_over() {
-    players.swim_to(edit round, round.pool.vents[0].place, 120.0)
-    hold(edit round, round.pool.vents[0].place, 25)
+    players.swim_to(edit round, round.pool.great_vent(), 120.0)
+    hold(edit round, round.pool.great_vent(), 25)
     target = round.troop.monkeys[rng.between(1, top_elder(round))].seat else round.best_seat
     for _ in 0..10 * ticks_a_second {
       before = copy round.troop.monkeys
@@ -108,7 +108,7 @@ test "whoever she leans on, no seat passes straight from a monkey to her junior"
 test "the hint doesn't call the seat free while an elder who has got up is still at it" {
   (distance, hint) = each((20.0, coach.Hint.lead_away(:kenta)), (40.0, coach.Hint.take_seat))
   var round = Round(1)
-  place = round.pool.seats[round.best_seat] + Vector { x: distance }
+  place = round.best_seat_place() + Vector { x: distance }
   round.troop.make(top_elder(round), :swim(place, Vector {}))
   expect coach.hint(round) == hint
 }
@@ -134,7 +134,8 @@ test "a dash past an elder, with no heat behind it, doesn't sweep him aside" {
 
 test "with nobody leading her, the youngster drifts into warmer water" {
   var round = Round(1)
-  beside_plume = round.pool.seats[0] + (shore.middle - round.pool.seats[0]).with_length(90.0)
+  beside_plume =
+    round.best_seat_place() + (shore.middle - round.best_seat_place()).with_length(90.0)
   players.swim_to(edit round, beside_plume, 60.0)
   before = round.water.at(grid.cell_at(round.youngster().position))
   for _ in 0..6 * ticks_a_second { round.advance(none) }
@@ -152,7 +153,7 @@ test "a round ends after 90 seconds, and scores each tick that she spent in the 
   var round = Round(1), seated_ticks = 0
   lure(edit round, 38.0)
   expect round.score() == 0
-  seat = round.pool.seats[round.best_seat]
+  seat = round.best_seat_place()
   for _ in 0..3000 {
     was_over = round.is_over()
     round.advance(seat)
@@ -402,7 +403,7 @@ test "with an elder in the water, the hint leads clear of the snowmelt only in t
   )
   var round = with_full_wake(Pool(1, kind: kind), shore.middle, Vector {})
   while round.water.wake > 80_000 { round.water.stir(shore.middle, 0.1) }
-  seat = round.pool.seats[round.best_seat]
+  seat = round.best_seat_place()
   round.troop.join(:hana, seat + (shore.middle - seat).with_length(80.0))
   expect round.holder() is none and round.chill() == 0.0
   expect warmth.degrees(round.water.wake).round() == 42.0

@@ -2,7 +2,7 @@
 import ./award
 import ./diary { Spell }
 import ./players
-import ./round { Round, round_ticks }
+import ./round { Round, round_ticks, youngster_index }
 import ./vector { Vector }
 import ../wording
 
@@ -28,16 +28,18 @@ fn soak(edit round: Round) {
   while not round.is_over() { round.advance(none) }
 }
 
-fn her_spells(round: Round) -> List<Spell> { round.diary.spells().filter(it => it.holder == 0) }
+fn her_spells(round: Round) -> List<Spell> {
+  round.diary.spells().filter(it => it.holder == youngster_index)
+}
 
 test "a soak from tick 600 of mountain spring 2 ends just as waiting there would" {
   set_time_limit(120s)
   var round = Round(2, kind: :mountain)
   follow(edit round, suited_aims()[..600])
-  expect round.holder() == 0 and round.score() == 260
+  expect round.youngster_has_best_seat() and round.score() == 260
 
   var waited = copy round
-  players.hold(edit waited, round.pool.seats[round.best_seat], 2100)
+  players.hold(edit waited, round.best_seat_place(), 2100)
   soak(edit round)
   expect round.score() == 260 + 2100 and round.diary == waited.diary
   expect wording.seconds(round.score()) == "78.6 s" and award.yuzu_for(round.score()) == 3
@@ -48,7 +50,7 @@ test "a soak in her third spell of valley spring 1 runs that spell to the round'
   set_time_limit(120s)
   var round = Round(1)
   follow(edit round, attentive_aims(1)[..2400])
-  expect round.holder() == 0 and round.score() == 1348 and her_spells(round).size == 3
+  expect round.youngster_has_best_seat() and round.score() == 1348 and her_spells(round).size == 3
   soak(edit round)
   spells = her_spells(round)
   expect wording.seconds(round.score()) == "54.9 s"
@@ -59,7 +61,7 @@ test "a soak from tick 2,400 of valley spring 42 earns two yuzu" {
   set_time_limit(120s)
   var round = Round(42)
   follow(edit round, attentive_aims(42)[..2400])
-  expect round.holder() == 0 and round.score() == 1153
+  expect round.youngster_has_best_seat() and round.score() == 1153
   soak(edit round)
   expect wording.seconds(round.score()) == "48.4 s" and award.yuzu_for(round.score()) == 2
 }

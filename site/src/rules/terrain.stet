@@ -36,13 +36,14 @@ pub fn with_terrain(bare: Pool, edit rng: Rng) -> Pool {
 
 fn fixtures(pool: Pool) -> List<Vector> { pool.seats + pool.vents.map(vent => vent.place) }
 
-// The route that's crossed is the one that wins in the valley: from the great vent's seat, straight
-// through the middle.
+// The route that's crossed is the one that wins in the valley: from the best seat, straight through
+// the middle.
 fn add_stream(edit pool: Pool, edit rng: Rng, crosses_route: Bool = false) {
+  best_seat_place = pool.seat_by_great_vent()
   for _ in 0..stream_tries {
     mouth = pool.shore.place(tau * rng.float(), 1.0)
     tip = if crosses_route {
-      crossing = pool.seats[0] + (middle - pool.seats[0]) * (0.3 + 0.5 * rng.float())
+      crossing = best_seat_place + (middle - best_seat_place) * (0.3 + 0.5 * rng.float())
       crossing + (crossing - mouth).with_length(45.0 + 40.0 * rng.float())
     } else {
       heading = Vector.from_angle((middle - mouth).angle() + rng.float() - 0.5)
@@ -61,7 +62,8 @@ fn has_room_for_stream(pool: Pool, stream: Stream) -> Bool {
   spine = stream.tip - stream.mouth
 
   // She has to be able to pass in front of the top elder with her wake still hot.
-  doorstep = pool.seats[0] + (middle - pool.seats[0]).with_length(60.0)
+  best_seat_place = pool.seat_by_great_vent()
+  doorstep = best_seat_place + (middle - best_seat_place).with_length(60.0)
   spine.length() <= longest_tongue
     and stream.gap_to(doorstep) >= 8.0
     and stream.gap_to(middle) >= start_margin
