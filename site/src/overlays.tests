@@ -1,5 +1,5 @@
 // What lies over the picture in play, in any window and wherever the best seat is.
-import test_tabs { BoundingBox, BrowserTab, becomes_true, css, wait }
+import test_tabs { BoundingBox, BrowserTab, becomes_true, css }
 import ./browsing { box_around, is_in_window, open }
 import ./rules/bank
 import ./rules/pool { Pool }
@@ -87,12 +87,13 @@ test "at 640 by 360 the hint can be read, and is off the best seat and its sitte
     ("/?spring=14", Pool(14)),
     ("/?mountain=14", Pool(14, kind: :mountain)),
   )
+  seat = spring.seat_by_great_vent()
   tab = open(address, width: 640, height: 360, has_touch_screen: true)
   tab.tap("Start paddling")
   expect tab.is_visible("Swim over the great vent to fill her wake with heat.")
-  expect is_in_window(tab, css(".hint"), 640, 360) and is_hint_clear_of(tab, spring.seat_by_great_vent())
+  expect is_in_window(tab, css(".hint"), 640, 360) and is_hint_clear_of(tab, seat)
   lure_to_longest_hint(tab, spring)
-  expect is_in_window(tab, css(".hint"), 640, 360) and is_hint_clear_of(tab, spring.seat_by_great_vent())
+  expect is_in_window(tab, css(".hint"), 640, 360) and is_hint_clear_of(tab, seat)
 }
 
 fn lure_to_longest_hint(tab: BrowserTab, spring: Pool) {
@@ -115,10 +116,11 @@ test "in any window, the longest hint is in view, and off the best seat and the 
   tab = open(address, has_touch_screen: true)
   tab.tap("Start paddling")
   lure_to_longest_hint(tab, spring)
-  button = bank.button_place(spring, spring.seat_by_great_vent())
+  seat = spring.seat_by_great_vent()
+  button = bank.button_place(spring, seat)
   for (width, height) in windows {
     carry_on_in(tab, width, height)
-    expect is_hint_clear_of(tab, spring.seat_by_great_vent()) and is_hint_in_view(tab, width, height)
+    expect is_hint_clear_of(tab, seat) and is_hint_in_view(tab, width, height)
     expect not tab.bounding_box(css(".hint")).overlaps(box_around(tab, button, bank.button_radius))
   }
 }

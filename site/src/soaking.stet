@@ -43,11 +43,7 @@ pub view BankButton() {
 }
 
 pub view FingerButton() {
-  <button
-    class="primary soak"
-    class.left={@seat_place.x > grid.width / 2.0}
-    on.click={game.soak()}
-  >
+  <button class="primary soak" class.left={@seat_place.x > grid.width / 2.0} on.click={game.soak()}>
     <Icon name={icons.fast_forward}/>"Soak to the end"
   </button>
 }

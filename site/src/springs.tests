@@ -1,4 +1,4 @@
-import test_tabs { css, role, wait }
+import test_tabs { css, wait }
 import ./browsing { gauge, hex_at, open, start }
 import ./paint/monkey
 import ./rules/cast { Character }

@@ -1,5 +1,5 @@
 import test_tabs { wait }
-import ./browsing { gauge, open, point_at, shows_youngster_at, start }
+import ./browsing { gauge, open, shows_youngster_at, start }
 import ./rules/shore { middle }
 import ./rules/vector { Vector }
 

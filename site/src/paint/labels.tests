@@ -162,7 +162,10 @@ fn crowded_tableau(spring: Pool) -> Tableau {
 fn start_button(spring: Pool, pixels: F64) -> Area {
   pixel = 864.0 / pixels
   half = Vector { x: 99.0, y: 27.0 } * pixel
-  (x, y) = match (spring.kind, (spring.great_vent().y + spring.seat_by_great_vent().y) / 2.0 > 366.0) {
+  (x, y) = match (
+    spring.kind,
+    (spring.great_vent().y + spring.seat_by_great_vent().y) / 2.0 > 366.0,
+  ) {
     (:valley, false) => (432.0, 432.0 + 33.0 * pixel)
     (:valley, true) => (432.0, 302.4 - 23.0 * pixel)
     (:mountain, false) => (109.0 * pixel, 720.0 - 37.0 * pixel)

@@ -4,8 +4,6 @@ import ../rules/warmth { Warmth, vent_warmth }
 
 pub data Color { red: u8, green: u8, blue: u8 }
 
-pub fn Color.css(self) -> Text { "rgb({@red} {@green} {@blue})" }
-
 data Stop { at: F64, red: F64, green: F64, blue: F64 }
 
 const stops = [
@@ -38,9 +36,9 @@ fn channel(low: F64, high: F64, part: F64) -> u8 {
 
 pub fn color_of(warmth: Warmth) -> Color { shades[warmth / (vent_warmth / shade_count)] }
 
-expect color_of(0).css() == "rgb(17 55 82)"
-expect color_of(57_500).css() == "rgb(242 151 92)"
-expect color_of(vent_warmth).css() == "rgb(255 244 200)"
+expect color_of(0) == Color { red: 17, green: 55, blue: 82 }
+expect color_of(57_500) == Color { red: 242, green: 151, blue: 92 }
+expect color_of(vent_warmth) == Color { red: 255, green: 244, blue: 200 }
 
 test "warmer water is always lighter" {
   lightness = List.filled_by(21, step => {

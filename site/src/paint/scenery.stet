@@ -9,7 +9,7 @@ import ../rules/pool { Pool }
 import ../rules/shore
 import ../rules/vector { Vector }
 import ./boulders
-import ./pen { Pen, blob, disc, fill, glow, new_layer, oval, trace_blob }
+import ./pen { Pen, blob, fill, new_layer, oval }
 import ./streams
 
 const rock_colors: List<Text> = ["#3a4157", "#454b62", "#333a50", "#4f5369"]

@@ -12,7 +12,10 @@ fn troop_with(sitter: Int) -> Troop {
   var troop = Troop()
   troop.join(:hana, inward(50.0))
   troop.join(:goro, inward(50.0))
-  for _ in 0..600 { troop.make(sitter, :sit(ledge, spring.seats[ledge])) }
+  for _ in 0..600 {
+    troop.make(sitter, :sit(ledge, spring.seats[ledge]), boulders: [])
+  }
+
   troop
 }
 
@@ -93,7 +96,7 @@ test "a long swim makes a cool seat better than warm water" {
   var troop = Troop()
   troop.join(:hana, inward(50.0))
   expect wish_of(troop, 0, water)?.seat is none
-  for _ in 0..600 { troop.make(0, :swim(inward(50.0), Vector {})) }
+  for _ in 0..600 { troop.make(0, :swim(inward(50.0), Vector {}), boulders: []) }
   expect wish_of(troop, 0, water)?.seat == ledge
 }
 

@@ -109,7 +109,7 @@ test "the hint doesn't call the seat free while an elder who has got up is still
   (distance, hint) = each((20.0, coach.Hint.lead_away(:kenta)), (40.0, coach.Hint.take_seat))
   var round = Round(1)
   place = round.best_seat_place() + Vector { x: distance }
-  round.troop.make(top_elder(round), :swim(place, Vector {}))
+  round.troop.make(top_elder(round), :swim(place, Vector {}), boulders: [])
   expect coach.hint(round) == hint
 }
 
@@ -322,7 +322,7 @@ fn with_full_wake(spring: Pool, place: Vector, velocity: Vector) -> Round {
   var round = Round { pool: spring, water: Water(), currents: Currents(spring), tick: 0 }
   round.icy_cells = snowmelt.icy_cells(spring.streams)
   round.troop.join(:mame, place)
-  round.troop.make(0, :swim(place, velocity))
+  round.troop.make(0, :swim(place, velocity), boulders: [])
   round.water.feed(grid.cell_at(place).center(), 4.0, 1.0)
   for _ in 0..60 { round.water.stir(place, 0.0) }
   round

@@ -90,7 +90,7 @@ pub spec fn respects_rank(before: Troop, after: Troop, mover: Int) -> Bool {
 }
 
 // A monkey who tries a senior's seat, or one that a senior is at, stays as she was.
-pub fn Troop.make(edit self, who: Int, move: Move, boulders: [Boulder] = []) {
+pub fn Troop.make(edit self, who: Int, move: Move, boulders: [Boulder]) {
   require 0 <= who < @monkeys.size
   claim respects_rank(old self, self, who)
 

@@ -3,7 +3,7 @@
 import ./boulder { Boulder, is_clear_line }
 import ./grid { Cell, Touched, cell_count, cell_size, columns, rows }
 import ./vector { Vector }
-import ./warmth { Share, Warmth, blend, share, vent_warmth }
+import ./warmth { Warmth, blend, share, vent_warmth }
 
 must not panic
 
