@@ -2,9 +2,9 @@ import test_tabs { BrowserTab, becomes_true, css, role, wait }
 import ./browsing { canvas, gauge, is_in_best_seat, open, point_at, take_best_seat, tile }
 import ./rules/bank
 import ./rules/grid
+import ./rules/players
 import ./rules/pool { Pool }
 import ./rules/shore { middle }
-import ./rules/soaks
 import ./rules/ticks { tick_seconds }
 import ./rules/vector { Vector }
 import ./sound { Chimes, Silence }
@@ -35,7 +35,7 @@ fn follow(tab: BrowserTab, aims: [Vector]) {
 // She sits down at tick 340, and from then on the route rests the mouse on the seat.
 fn at_tick_600_of_mountain_2() -> BrowserTab {
   tab = open("/?mountain=2")
-  follow(tab, soaks.suited_aims()[..360])
+  follow(tab, players.suited_aims()[..360])
   wait(8s)
   expect gauge(tab, "score") == "8.6 s"
   tab

@@ -75,6 +75,20 @@ fn lead_elders_to(edit round: Round, place: Vector, note: fn(Vector)) {
   }
 }
 
+// Where the route that suits mountain spring 2 leads her at each tick.
+pub fn suited_aims() -> List<Vector> {
+  var round = Round(2, kind: :mountain), aims = List<Vector>()
+  route = [Vector { x: 490.0, y: 300.0 }, Vector { x: 640.0, y: 470.0 }]
+  play_route(edit round, route, note: aim => aims.push(aim))
+  aims
+}
+
+pub fn attentive_aims(number: Int) -> List<Vector> {
+  var round = Round(number), aims = List<Vector>()
+  play_attentively(edit round, note: aim => aims.push(aim))
+  aims
+}
+
 // Does a bit of everything, three seconds at a time: she fills her wake, glides, dashes, barges
 // into an elder, leans on a seat, or is left to drift. `watch` sees the round after each tick.
 pub fn play_wildly(edit round: Round, seed: Int, watch: fn(Round)) {

@@ -1,24 +1,10 @@
-// A soak is the rest of a round with nobody leading her.
+// What the rules give when the rest of a round is played out with nobody leading her, as in a soak.
 import ./award
 import ./diary { Spell }
-import ./players
+import ./players { attentive_aims, suited_aims }
 import ./round { Round, round_ticks, youngster_index }
 import ./vector { Vector }
 import ../wording
-
-// Where the route that suits mountain spring 2 leads her at each tick.
-pub fn suited_aims() -> List<Vector> {
-  var round = Round(2, kind: :mountain), aims = List<Vector>()
-  route = [Vector { x: 490.0, y: 300.0 }, Vector { x: 640.0, y: 470.0 }]
-  players.play_route(edit round, route, note: aim => aims.push(aim))
-  aims
-}
-
-pub fn attentive_aims(number: Int) -> List<Vector> {
-  var round = Round(number), aims = List<Vector>()
-  players.play_attentively(edit round, note: aim => aims.push(aim))
-  aims
-}
 
 fn follow(edit round: Round, aims: [Vector]) {
   for aim in aims { round.advance(aim) }
