@@ -1,8 +1,15 @@
 import random
-import ./boulder { Boulder }
-import ./cast { Character }
-import ./coach
 import ./players { dash_to_best_seat, hold, lure }
+
+// Only this file can reach inside a round, so these let other tests set up a scene of their own.
+pub fn staged(spring: Pool, water: Water, troop: Troop) -> Round {
+  icy_cells = snowmelt.icy_cells(spring.streams)
+  Round { pool: spring, water, currents: Currents(spring), troop, tick: 0, icy_cells }
+}
+
+pub fn set_water(edit round: Round, water: Water) { round.water = water }
+pub fn only_paddle(edit round: Round, aim: Vector?) { round.paddle(aim) }
+pub fn only_move_water(edit round: Round) { round.move_water() }
 
 fn top_elder(round: Round) -> Int { round.troop.monkeys.size - 1 }
 
@@ -103,14 +110,6 @@ test "whoever she leans on, no seat passes straight from a monkey to her junior"
   }
 
   expect seats_left > 5
-}
-
-test "the hint doesn't call the seat free while an elder who has got up is still at it" {
-  (distance, hint) = each((20.0, coach.Hint.lead_away(:kenta)), (40.0, coach.Hint.take_seat))
-  var round = Round(1)
-  place = round.best_seat_place() + Vector { x: distance }
-  round.troop.make(top_elder(round), :swim(place, Vector {}), boulders: [])
-  expect coach.hint(round) == hint
 }
 
 // Where Goro floats to in three seconds, in water with no heat to draw him.
@@ -218,194 +217,4 @@ test "the diary has where she was at each tick, and whether she was gliding" {
     expect round.diary.entries.last()
       == Entry { holder: 2, place: round.youngster().position, is_gliding }
   }
-}
-
-// A cold spring with one boulder in the middle. The swimmers' places are measured from there.
-fn around_boulder(radius: F64, swimmers: [(Character, Vector)]) -> Round {
-  spring = Pool { ..Pool(1), boulders: [Boulder { center: shore.middle, radius }] }
-  water = Water(boulders: spring.boulders)
-  var round = Round { pool: spring, water, currents: Currents(spring), tick: 0 }
-  for (character, offset) in swimmers { round.troop.join(character, shore.middle + offset) }
-  round
-}
-
-fn gap_of(round: Round, who: Int) -> F64 {
-  round.troop.monkeys[who].position.distance_to(shore.middle) - round.pool.boulders[0].radius
-}
-
-test "with the pointer held dead behind a boulder, she goes round and reaches it" {
-  (radius, before, beyond) = (each(35.0, 56.0), each(0.0, 10.0, 150.0), each(2.0, 30.0, 150.0))
-  for way in [Vector { x: 1.0 }, Vector { y: -1.0 }] {
-    var round = around_boulder(radius, [(:mame, way * -(radius + before))])
-    goal = shore.middle + way * (radius + beyond)
-    for _ in 0..5 * ticks_a_second {
-      round.paddle(goal)
-      expect gap_of(round, 0) >= 0.0
-    }
-
-    expect round.youngster().position.distance_to(goal) < 1.0
-  }
-}
-
-test "led through a boulder at any gliding pace, she gets round it without a splash" {
-  (radius, is_pointer_on_line) = (each(35.0, 46.0, 56.0), each(false, true))
-  for pace in [20.0, 45.0, 70.0, 85.0, 100.0, 110.0] {
-    for y in [0.0, -3.0, 25.0] {
-      var round = around_boulder(radius, [(:mame, Vector { x: -200.0, y })])
-      goal = shore.middle + Vector { x: 200.0, y }
-      for tick in 0..(30.0 * 400.0 / pace).to_int_clamped() + 180 {
-        here = round.youngster().position
-        on_line = shore.middle + Vector { x: min(pace * F64(tick) / 30.0 - 200.0, 200.0), y }
-        round.paddle(
-          if is_pointer_on_line { on_line } else { here + (goal - here).at_most(pace / 1.7) }
-        )
-        expect (pace, y, round.is_gliding(), gap_of(round, 0) >= 0.0) == (pace, y, true, true)
-      }
-
-      expect round.youngster().position.distance_to(goal) < 1.0
-    }
-  }
-}
-
-test "a key held against a boulder, from rest and head on, takes her round it" {
-  (radius, gap, lead) = (each(36.0, 56.0), each(0.0, 10.0), each(50.0, 170.0))
-  var round = around_boulder(radius, [(:mame, Vector { x: -radius - gap })]), ticks = 0
-  while round.youngster().position.x < shore.middle.x + radius and ticks < 200 {
-    round.paddle(round.youngster().position + Vector { x: lead })
-    ticks += 1
-  }
-
-  // A dash still splashes.
-  expect ticks < 4 * ticks_a_second and round.is_gliding() == (lead == 50.0)
-}
-
-test "a sharp turn beside a boulder that isn't in her way still splashes" {
-  var round = around_boulder(50.0, [(:mame, Vector { x: -100.0, y: 70.0 })])
-  for _ in 0..30 {
-    round.paddle(round.youngster().position + Vector { x: 62.0 })
-  }
-
-  for _ in 0..3 {
-    round.paddle(round.youngster().position + Vector { y: 62.0 })
-  }
-
-  expect not round.is_gliding()
-}
-
-test "with the pointer held on a boulder, she comes to rest against it" {
-  offset = each(Vector {}, Vector { x: -30.0 }, Vector { x: 30.0 }, Vector { x: 5.0, y: -48.0 })
-  var round = around_boulder(50.0, [(:mame, Vector { x: -200.0 })])
-  for _ in 0..6 * ticks_a_second { round.paddle(shore.middle + offset) }
-  expect 0.0 <= gap_of(round, 0) < 20.0 and round.youngster().velocity.length() < 2.0
-}
-
-test "an elder who squeezes her against a boulder doesn't push her in, and isn't moved by her" {
-  (y, aim) = (each(0.0, 9.0), each(none, some(shore.middle)))
-  goro = (Character.goro, Vector { x: -150.0, y })
-  var round = around_boulder(50.0, [(:mame, Vector { x: -50.0 }), goro])
-  var alone = around_boulder(50.0, [(:mame, Vector { x: 220.0 }), goro])
-  var warm = copy round.water, nearest = 100.0
-  warm.feed(shore.middle + Vector { x: -58.0 }, 40.0, 1.0)
-  for _ in 0..4 * ticks_a_second {
-    (round.water, alone.water) = (warm, warm)
-    round.advance(aim)
-    alone.advance(alone.youngster().position)
-    expect gap_of(round, 0) >= 0.0 and round.troop.monkeys[1] == alone.troop.monkeys[1]
-    nearest = min(nearest, round.youngster().position.distance_to(round.troop.monkeys[1].position))
-  }
-
-  expect nearest < 45.0
-}
-
-// Mame alone in a cold mountain spring, with a full wake, already moving at the given velocity.
-fn with_full_wake(spring: Pool, place: Vector, velocity: Vector) -> Round {
-  var round = Round { pool: spring, water: Water(), currents: Currents(spring), tick: 0 }
-  round.icy_cells = snowmelt.icy_cells(spring.streams)
-  round.troop.join(:mame, place)
-  round.troop.make(0, :swim(place, velocity), boulders: [])
-  round.water.feed(grid.cell_at(place).center(), 4.0, 1.0)
-  for _ in 0..60 { round.water.stir(place, 0.0) }
-  round
-}
-
-test "a glide across a tongue's middle costs half her heat, the hint says so, and she isn't pushed" {
-  set_time_limit(120s)
-  (number, pace) = (each(1..=8), each(50.0, 85.0, 110.0))
-  spring = Pool { ..Pool(number, kind: :mountain), boulders: [] }
-  for stream in spring.streams {
-    across = (stream.tip - stream.mouth).turned().with_length(1.0)
-    start = (stream.mouth + stream.tip) / 2.0 - across * 37.0
-    var round = with_full_wake(spring, start, across * pace)
-    var mild = with_full_wake(Pool { ..spring, streams: [] }, start, across * pace)
-    expect warmth.degrees(round.water.wake).to_fixed(1) == "44.0"
-    while round.youngster().position.distance_to(start) < 74.0 {
-      aim = round.youngster().position + across * (pace / 1.7)
-      round.advance(aim)
-      mild.advance(aim)
-      from_spine = (round.youngster().position.distance_to(start) - 37.0).abs()
-      if from_spine < 35.9 { expect coach.hint(round) == :snowmelt }
-      if from_spine > 36.1 { expect coach.hint(round) != :snowmelt }
-      expect round.youngster() == mild.youngster()
-    }
-
-    expect warmth.degrees(round.water.wake) <= 39.0 and warmth.degrees(mild.water.wake) > 43.0
-  }
-}
-
-test "a tongue keeps its water cold, and the hint is silent about a wake that has no heat" {
-  spring = Pool(1, kind: :mountain)
-  place = (spring.streams[0].mouth + spring.streams[0].tip) / 2.0
-  var round = with_full_wake(spring, place, Vector {})
-  round.water = Water()
-  round.water.chill(round.icy_cells)
-  round.water.chill_wake(1.0)
-  expect round.water == Water() and coach.hint(round) != :snowmelt
-
-  round.water.feed(place, 1e12, 0.5)
-  for _ in 0..ticks_a_second { round.move_water() }
-  expect round.water.at(grid.cell_at(place)) < 5000
-  expect round.water.at(grid.cell_at(shore.middle)) > 45_000
-}
-
-test "in a wild mountain round, nobody enters a boulder, and no seat passes straight to a junior" {
-  set_time_limit(120s)
-  number = each(5, 17, 23, 9998)
-  var round = Round(number, kind: :mountain), brushes = 0
-  var before = copy round.troop.monkeys
-  players.play_wildly(edit round, number + 1, now => {
-    for who, monkey in now.troop.monkeys {
-      expect now.pool.shore.extent(monkey.position) < 1.0
-      expect monkey.position.distance_to(before[who].position) < 20.0
-      for rock in now.pool.boulders {
-        expect rock.center.distance_to(monkey.position) >= rock.radius
-        if rock.gap_to(monkey.position) < 15.0 { brushes += 1 }
-      }
-
-      if before[who].seat is some(seat) { expect (now.troop.sitter(seat) else who) >= who }
-      if monkey.seat is some(seat) { expect monkey.is_at(now.pool.seats[seat]) }
-    }
-
-    before = now.troop.monkeys
-  })
-
-  expect brushes > 20
-  for index, warmth in round.diary.heat_map() {
-    if round.pool.boulders.any(rock => rock.holds(grid.nth_cell(index).center())) {
-      expect warmth == 0
-    }
-  }
-}
-
-test "with an elder in the water, the hint leads clear of the snowmelt only in the mountains" {
-  (kind, words) = each(
-    (Kind.mountain, "Hana is in the water. Lead the way, clear of the snowmelt."),
-    (Kind.valley, "Hana is in the water. Lead the way across the pool."),
-  )
-  var round = with_full_wake(Pool(1, kind: kind), shore.middle, Vector {})
-  while round.water.wake > 80_000 { round.water.stir(shore.middle, 0.1) }
-  seat = round.best_seat_place()
-  round.troop.join(:hana, seat + (shore.middle - seat).with_length(80.0))
-  expect round.holder() is none and round.chill() == 0.0
-  expect warmth.degrees(round.water.wake).round() == 42.0
-  expect coach.hint(round).words() == words
 }
