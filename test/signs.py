@@ -14,15 +14,18 @@ def gap(one, other):
 
 
 def line_of(box, tip):
+    if tip is None:
+        return []
     (x, y), (across, down) = tip, (box.x + box.width / 2 - tip[0], box.y + box.height / 2 - tip[1])
     return [Box(x + across * step / 100, y + down * step / 100, 0, 0) for step in range(101)]
 
 
 def read_tags(tab):
-    """The signs, each with its tip, and the name tags, in the units of the picture."""
+    """The signs, each with any tip, and the name tags, in the units of the picture."""
     drawn, _ = drawn_in(tab, 0.5)
     tags = {tag.words: (tag.box, tag.dot) for tag in drawn}
-    signs = {words: tags.pop(words) for words in ("Great vent", "Best seat", "You")}
+    signs = {words: tags.pop(words) for words in ("Great vent", "Best seat")}
+    signs["You"] = (tags.pop("You")[0], None)
     return signs, {words: box for words, (box, _) in tags.items()}
 
 

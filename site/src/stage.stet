@@ -5,8 +5,9 @@ import ./rules/shore
 import ./wording
 import ./controls
 import ./game
+import ./paint/labels { Signage }
 import ./paint/scene { Scene }
-import ./paint/signposts { Area, Sign }
+import ./paint/shapes { Area }
 import ./report { Legend }
 import ./rules/coach { Hint }
 import ./rules/grid
@@ -129,12 +130,12 @@ fn paint(picture: Scene) {
 }
 
 // The great vent's sign comes back to the same place whenever the hint names it.
-fn signs_on_show(picture: Scene) -> List<Sign> {
+fn signs_on_show(picture: Scene) -> Signage {
   is_vent_named = game.phase == :playing and hint() == :fill_wake
-  if game.phase != :ready and not is_vent_named { return [] }
+  if game.phase != :ready and not is_vent_named { return :nothing }
 
-  signs = picture.signs_for(game.untouched, @start_area)
-  if is_vent_named { [signs.vent] } else { [signs.vent, signs.seat, signs.youngster] }
+  signs = picture.lay_out_signs(game.untouched, @start_area)
+  if is_vent_named { :vent_only(signs.vent) } else { :everything(signs) }
 }
 
 // Enough pixels to be sharp. It moves in steps, so that resizing the window seldom repaints the

@@ -11,12 +11,14 @@ import ./chart
 import ./cues
 import ./fixtures
 import ./heat { HeatPainter }
-import ./labels { Tableau, Signs }
+import ./labels { Signage }
 import ./monkey
 import ./pen { Pen }
 import ./scenery
-import ./signposts { Area, Sign }
+import ./shapes { Area }
+import ./signs { Signs }
 import ./streams
+import ./tags { Landmarks }
 import ./weather { Weather }
 
 const isotherms: List<Warmth> = [3000, 10_000, 30_000, 50_000, 70_000]
@@ -48,7 +50,7 @@ pub fn Scene.advance(edit self, round: Round, seconds: F64) {
 
 // The monkeys are painted where they'll have got to in the `spare_seconds` since the last tick, so
 // that they move smoothly on a fast screen. They swim over the signs.
-pub fn Scene.paint(self, round: Round, aim: Vector?, spare_seconds: F64, signs: [Sign]) {
+pub fn Scene.paint(self, round: Round, aim: Vector?, spare_seconds: F64, signage: Signage) {
   @heat.paint(@pen, round.water.cells, isotherms)
   @weather.paint_streaks(@pen, round)
   fixtures.paint_seats(@pen, round, @time)
@@ -59,7 +61,7 @@ pub fn Scene.paint(self, round: Round, aim: Vector?, spare_seconds: F64, signs: 
   fixtures.paint_lantern(@pen, round, @time)
   @weather.paint_steam(@pen, round)
   @weather.paint_snowfall(@pen, @time)
-  for sign in signs { labels.paint_sign(@pen, sign, @letter_size()) }
+  labels.paint_signs(@pen, signage, @letter_size())
   if aim is some(place) { cues.paint_lead(@pen, round, place) }
   cues.paint_spray(@pen, round, @time)
   @paint_troop(round, spare_seconds)
@@ -75,10 +77,10 @@ fn Scene.paint_troop(self, round: Round, spare_seconds: F64) {
         boulder.step(round.pool.boulders, it.position, it.position + it.velocity * spare_seconds),
       )
     )
-  tableau = Tableau(round)
+  landmarks = Landmarks(round)
   for (it, place) in back_to_front {
     monkey.paint(@pen, it, place, @time)
-    labels.paint_name(@pen, it, place, tableau, @letter_size())
+    labels.paint_name(@pen, it, place, landmarks, @letter_size())
     if round.tick > ticks_a_second + 1 { cues.paint_surprise(@pen, it, place) }
   }
 }
@@ -91,10 +93,10 @@ pub fn Scene.paint_heat_map(self, round: Round) {
   chart.paint_seats(@pen, round, @letter_size())
 }
 
-pub fn Scene.signs_for(self, round: Round, button: Area?) -> Signs {
-  labels.signs_for(
-    Tableau(round),
-    button,
+pub fn Scene.lay_out_signs(self, round: Round, start_button: Area?) -> Signs {
+  signs.lay_out(
+    Landmarks(round),
+    start_button,
     @letter_size(),
     (words, size) => labels.width_of(@pen, words, size),
   )
