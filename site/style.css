@@ -44,15 +44,15 @@ main {
   }
 
   main .start { position: absolute; top: 60%; left: 50%; translate: -50% 0; width: auto; }
-  main .start.high { top: auto; bottom: 58%; }
+  main .start.at-top { top: auto; bottom: 58%; }
   /* A mountain spring has to be read before it's played, so the button keeps to a corner. */
   main .mountain .start { inset: auto auto 14px 14px; translate: none; }
-  main .mountain .start.high { inset: 4px auto auto 14px; }
+  main .mountain .start.at-top { inset: 4px auto auto 14px; }
   main > .report { grid-row: 2 / 4; }
   /* It shares the troop's row, and keeps to the foot of the window. */
   main > .soak { grid-area: 3 / 2; width: 100%; }
   main > .soak + .panel { grid-area: 3 / 2; }
-  main .hint.low { top: auto; bottom: 10px; }
+  main .hint.at-bottom { top: auto; bottom: 10px; }
 
   main .hint, main .legend {
     position: absolute;
@@ -152,9 +152,9 @@ main > .soak { position: sticky; bottom: 8px; z-index: 1; align-self: end; min-h
 @media not all and (min-aspect-ratio: 5/4) and (min-width: 640px) {
   main > .soak, .stage:has(+ .soak) { grid-area: 3 / 1; }
   main > .soak { justify-self: right; width: 104px; padding: 0 10px; line-height: 1.1; white-space: normal; }
-  main > .soak.left { justify-self: left; }
+  main > .soak.at-left { justify-self: left; }
   .stage:has(+ .soak) .hint { margin: 0 108px 0 0; }
-  .stage:has(+ .soak.left) .hint { margin: 0 0 0 108px; }
+  .stage:has(+ .soak.at-left) .hint { margin: 0 0 0 108px; }
 }
 
 .gauges { display: grid; grid-template-columns: 1fr 1fr; gap: 8px; margin: 0; }

@@ -34,3 +34,13 @@ view Page() {
     }
   </main>
 }
+
+// The page may have been scrolled to the button or the guide, and in play the arrow keys can't
+// scroll it back. If there isn't room for both, the pool wins.
+task show_pool {
+  run while game.phase == :playing
+
+  await next_draw()
+  Window.scroll_into_view("gauges")
+  Window.scroll_into_view("pool")
+}

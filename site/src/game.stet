@@ -2,6 +2,7 @@
 import router
 import storage
 import ./controls
+import ./rules/coach { Hint }
 import ./rules/pool { Kind, SpringNumber, last_spring }
 import ./rules/records { Records, Score }
 import ./rules/round { Round }
@@ -57,6 +58,10 @@ pub fn aim() -> Vector? {
   claim if @is_soaking { result is none }
 
   if @is_steering { controls.aim(@round.youngster().position) } else { none }
+}
+
+pub fn hint() -> Hint {
+  if @is_soaking { coach.soaking_hint(@round) } else { coach.hint(@round) }
 }
 
 pub fn best(kind: Kind, number: SpringNumber) -> Score? {

@@ -6,6 +6,7 @@ import ./game
 import ./rules/bank { button_radius }
 import ./rules/grid
 import ./rules/swimming { staying_distance }
+import ./sides
 
 pub live is_on_bank = game.can_soak and not controls.is_touching
 
@@ -43,7 +44,7 @@ pub view BankButton() {
 }
 
 pub view FingerButton() {
-  <button class="primary soak" class.left={@seat_place.x > grid.width / 2.0} on.click={game.soak()}>
+  <button class="primary soak at-{sides.finger_button(game.untouched).name}" on.click={game.soak()}>
     <Icon name={icons.fast_forward}/>"Soak to the end"
   </button>
 }
