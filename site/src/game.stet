@@ -1,10 +1,9 @@
 // The round that's being played, and its clock.
-import router
-import storage
+import ./address
 import ./controls
+import ./record_book
 import ./rules/coach { Hint }
 import ./rules/pool { Kind, SpringNumber, last_spring }
-import ./rules/records { Records, Score }
 import ./rules/round { Round }
 import ./rules/ticks { tick_seconds }
 import ./rules/vector { Vector }
@@ -24,10 +23,6 @@ pub var phase = Phase.ready
 // Warming a spring up takes a moment, so the round is kept as it begins, for another try.
 pub var untouched = round_in_address()
 pub var round = @untouched
-
-// Each kind has a slot of its own. The valley's is the one from before there were two kinds.
-live valley_records = storage.slot("records", Records())
-live mountain_records = storage.slot("mountain_records", Records())
 pub var is_new_record = false
 
 // The time that has passed since the last tick.
@@ -64,29 +59,14 @@ pub fn hint() -> Hint {
   if @is_soaking { coach.soaking_hint(@round) } else { coach.hint(@round) }
 }
 
-pub fn best(kind: Kind, number: SpringNumber) -> Score? {
-  match kind {
-    :valley => @valley_records.value.best(number)
-    :mountain => @mountain_records.value.best(number)
-  }
-}
-
 fn round_in_address() -> Round {
-  if number_in_address("mountain") is some(number) { return Round(number, kind: :mountain) }
-  Round(number_in_address("spring") else 1)
-}
-
-fn number_in_address(name: Str) -> SpringNumber? {
-  SpringNumber.of(try router.query(name)?.to_int())
+  (kind, number) = address.spring()
+  Round(number, kind: kind)
 }
 
 pub fn visit(kind: Kind, number: SpringNumber) {
   @untouched = Round(number, kind: kind)
-  match kind {
-    :valley => router.replace("?spring={number}")
-    :mountain => router.replace("?mountain={number}")
-  }
-
+  address.show(kind, number)
   restart()
 }
 
@@ -124,12 +104,7 @@ fn seconds_to_play(frame_seconds: F64) -> F64 {
 }
 
 fn finish() {
-  (number, score) = (@round.pool.number, @round.score())
-  @is_new_record = match @round.pool.kind {
-    :valley => @valley_records.change(it => it.add(number, score))
-    :mountain => @mountain_records.change(it => it.add(number, score))
-  }
-
+  @is_new_record = record_book.add(@round.pool.kind, @round.pool.number, @round.score())
   @phase = :over
 }
 

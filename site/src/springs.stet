@@ -3,6 +3,7 @@ import icons { Icon }
 import widgets/dialog
 import widgets/tabs
 import ./game
+import ./record_book
 import ./report { Yuzu }
 import ./rules/award
 import ./rules/pool { Kind, SpringNumber, last_spring }
@@ -25,7 +26,7 @@ pub view SpringButton() {
   >
     <span>
       "{@kind.title} {@number}"
-      if game.best(@kind, @number) is some(best) {
+      if record_book.best(@kind, @number) is some(best) {
         <small>"best {wording.seconds(best)}"</small>
       }
     </span>
@@ -88,7 +89,7 @@ table about(kind: Kind) -> Str {
 }
 
 view Tile(kind: Kind, number: SpringNumber, on.choose) {
-  live best = game.best(kind, number)
+  live best = record_book.best(kind, number)
 
   <button
     aria-current={kind == game.round.pool.kind and number == game.round.pool.number}
