@@ -44,7 +44,10 @@ pub view BankButton() {
 }
 
 pub view FingerButton() {
-  <button class="primary soak at-{sides.finger_button(game.untouched).name}" on.click={game.soak()}>
+  <button
+    class="primary soak finger-button at-{sides.finger_button(game.untouched).name}"
+    on.click={game.soak()}
+  >
     <Icon name={icons.fast_forward}/>"Soak to the end"
   </button>
 }
